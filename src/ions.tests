@@ -1,0 +1,51 @@
+import ./fixtures { unit_ions }
+
+fn corner_of(name: Str, charge: Int) -> Corner { parse("{unit_ions}{name},10,{charge}")[6].corner }
+
+test "an ion has a name, a mass and a charge" {
+  ions = parse("{unit_ions}Fe,55.845,+2")
+  expect ions.map(ion => ion.corner) == Corner.all.map(corner => corner) + [Corner.magnesium]
+  expect ions[6] == Ion { name: "Fe", mass: 55.845, charge: 2, corner: :magnesium }
+}
+
+test "a spreadsheet's capitals, spaces and empty rows don't matter" {
+  exported = "\u{feff}" + unit_ions.replace("ion,mass", "Ion, MASS").replace("\n", " \r\n,,\r\n")
+  expect parse(exported) == parse(unit_ions)
+}
+
+test "an ion finds its corner by its name, or else by its charge" {
+  expect corner_of(each("Ca2+", "ca++", "Calcium"), 2) == :calcium
+  expect corner_of(each("Cadmium", "Fe", "Co3+"), each(2, 3)) == :magnesium
+  expect corner_of(each("K", "H+", "NH4"), 1) == :sodium
+  expect corner_of(each("HCO3-", "CO3", "Alkalinity"), each(-1, -2)) == :bicarbonate
+  expect corner_of("HSO4", -1) == :sulfate
+  expect corner_of("PO4", -3) == :sulfate
+  expect corner_of("NO3", -1) == :chloride
+}
+
+test "a corner column overrides the usual corner, within the ion's own triangle" {
+  placed = unit_ions.replace("\n", ",\n").replace("charge,", "charge,corner")
+  expect parse("{placed}Fe,55.8,2,ca")[6].corner == :calcium
+  expect parse("{placed}Fe,55.8,2,{each("SO4", "Zn")}") fails Mistake {
+    line: 8,
+    message: "with a charge of 2, the corner must be one of Ca, Mg, Na",
+  }
+}
+
+test "a row that isn't an ion is refused, with its line" {
+  row = each(",1,1", "ca,40,2", "K,0,1", "K,-39,1", "K,NaN,1", "K,,1", "K,39,0", "K,39,1.5", "K,39")
+  expect parse("{unit_ions}{row}") fails Mistake { line: 8, .. }
+}
+
+test "a table needs its columns, and an ion in each corner" {
+  expect parse("ion,charge\n") fails Mistake {
+    line: none,
+    message: "there's no column named 'mass'",
+  }
+
+  expect parse("") fails Mistake { .. }
+  expect parse(unit_ions.replace("Ca,", "Kalzium,")) fails Mistake {
+    line: none,
+    message: "no ion is in the Ca corner: add one, or place one with a 'corner' column",
+  }
+}
