@@ -1,4 +1,11 @@
 // Inputs that the tests of several modules share.
+import ./ions { Corner }
+import ./water { Solute, Water }
 
 // Each mass equals the size of the charge, so a concentration in mg/L is also the charge in meq/L.
 pub const unit_ions = "ion,mass,charge\nCa,2,2\nMg,2,2\nNa,1,1\nHCO3,1,-1\nSO4,2,-2\nCl,1,-1\n"
+
+// Takes the charges of Ca, Mg, Na, HCO3, SO4 and Cl.
+pub fn water_of(charges: [Int]) -> Water {
+  Water(List.filled_by(6, i => Solute { corner: Corner.all[i], charge: charges[i] }))
+}

@@ -1,0 +1,95 @@
+// The chemistry of one sample: the charge that its ions carry, their shares and their balance.
+//
+// Charges are whole numbers of nanoequivalents per litre, a millionth of the usual meq/L. That's
+// finer than a laboratory measures, and it makes a comparison with a limit exact.
+import ./ions { Corner, Ion }
+
+// 1,000 equivalents per litre. A litre of water has only 55 moles in it, so no real sample is near.
+pub const max_charge = 1_000_000_000_000
+
+pub type Charge = Int where 0 <= it <= max_charge
+
+// Shares are counted in millionths.
+pub const whole = 1_000_000
+
+pub type Share = Int where 0 <= it <= whole
+
+pub type Hundredths = Decimal(2)
+pub type Percent = Hundredths where 0 <= it <= 100
+
+// Returns none if the concentration is negative, or is more than any water could hold.
+pub fn charge_of(ion: Ion, milligrams_per_litre: F64) -> Charge? {
+  if milligrams_per_litre < 0.0 { return none }
+  milliequivalents = milligrams_per_litre / ion.mass * F64(ion.charge).abs()
+  (milliequivalents * 1e6).round().to_int(0, max_charge)
+}
+
+// The charge that one kind of ion carries in a sample.
+pub data Solute { corner: Corner, charge: Charge }
+
+spec fn charge_with_sign(solutes: [Solute], is_positive: Bool) -> Int {
+  solutes.sum(solute => if solute.corner.is_positive == is_positive { solute.charge } else { 0 })
+}
+
+// A complete analysis, with a solute for each row of the ion table, in order.
+pub type Water {
+  pub readonly solutes: List<Solute>,
+  pub readonly positive: Charge,
+  pub readonly negative: Charge,
+}
+  claim @positive == charge_with_sign(@solutes, true) and @positive > 0
+  claim @negative == charge_with_sign(@solutes, false) and @negative > 0
+  claim @positive + @negative <= max_charge
+
+pub type Unusable = no_positive_charge | no_negative_charge | too_concentrated
+
+pub fn Water.new(take solutes: List<Solute>) -> Water {
+  claim if succeeds { result.solutes == old solutes }
+  claim succeeds
+    == (charge_with_sign(old solutes, true) > 0
+      and charge_with_sign(old solutes, false) > 0
+      and charge_with_sign(old solutes, true) + charge_with_sign(old solutes, false) <= max_charge)
+
+  var positive: i128 = 0, negative: i128 = 0
+  for at, solute in solutes {
+    invariant positive == charge_with_sign(solutes[..at], true) and positive >= 0
+    invariant negative == charge_with_sign(solutes[..at], false) and negative >= 0
+
+    if solute.corner.is_positive { positive += solute.charge } else { negative += solute.charge }
+  }
+
+  if positive + negative > max_charge { fail Unusable.too_concentrated }
+  if positive == 0 { fail Unusable.no_positive_charge }
+  if negative == 0 { fail Unusable.no_negative_charge }
+  Water { solutes, positive: Int(positive), negative: Int(negative) }
+}
+
+pub fn Water.total(self) -> Charge { @positive + @negative }
+
+// The charge balance error, in percent. It's above 0 if there's more positive charge.
+pub fn Water.imbalance(self) -> F64 { 100.0 * F64(@positive - @negative) / F64(@total()) }
+
+pub fn Water.is_balanced(self, tolerance: Percent) -> Bool {
+  // The charges differ by no more than the tolerance, as a percentage of their sum.
+  claim result
+    == (@positive * (10_000 - tolerance.units) <= @negative * (10_000 + tolerance.units)
+      and @negative * (10_000 - tolerance.units) <= @positive * (10_000 + tolerance.units))
+
+  // Equal charges are never flagged, and at 5% neither passes if it's a ninth more than the other.
+  claim if @positive == @negative { result }
+  claim if result and tolerance <= 5 {
+    9 * @positive < 10 * @negative and 9 * @negative < 10 * @positive
+  }
+
+  (@positive - @negative).abs() * 10_000 <= tolerance.units * @total()
+}
+
+// The corner's share of the charge in its own triangle, rounded down.
+pub fn Water.share(self, corner: Corner) -> Share {
+  spec in_corner = @solutes.sum(solute => if solute.corner == corner { solute.charge } else { 0 })
+  spec in_triangle = charge_with_sign(@solutes, corner.is_positive)
+  claim result * in_triangle <= in_corner * whole < (result + 1) * in_triangle
+
+  charge = @solutes.sum(solute => if solute.corner == corner { solute.charge } else { 0 })
+  charge * whole / if corner.is_positive { @positive } else { @negative }
+}
