@@ -1,5 +1,6 @@
 // Inputs that the tests of several modules share.
 import ./ions { Corner }
+import ./survey { Survey }
 import ./water { Solute, Water }
 
 // Each mass equals the size of the charge, so a concentration in mg/L is also the charge in meq/L.
@@ -9,3 +10,7 @@ pub const unit_ions = "ion,mass,charge\nCa,2,2\nMg,2,2\nNa,1,1\nHCO3,1,-1\nSO4,2
 pub fn water_of(charges: [Int]) -> Water {
   Water(List.filled_by(6, i => Solute { corner: Corner.all[i], charge: charges[i] }))
 }
+
+pub const header = "site,date,Ca,Mg,Na,HCO3,SO4,Cl\n"
+
+pub fn survey_of(rows: Str) -> Survey { survey.parse(header + rows, ions.parse(unit_ions)) }

@@ -18,6 +18,8 @@ fn malformed(error: csv.ParseError) -> Mistake {
   Mistake { line: error.line, message: "{error.kind.message()}" }
 }
 
+pub fn Sheet.column_names(self) -> [Text] { @reader.names }
+
 pub fn Sheet.find_column(self, name: Str) -> Int? { @reader.names.find(unicode.name_key(name)) }
 
 pub fn Sheet.column(self, name: Str) -> Int {

@@ -1,0 +1,84 @@
+// The samples, read from their file and gathered by site.
+import time { Date }
+import unicode
+import ./ions { Ion }
+import ./sheet { Mistake, Sheet }
+import ./water { Charge, Solute, Water }
+
+// An incomplete analysis says what it lacks, such as "no value for Mg".
+pub type Analysis = complete(Water) | incomplete(reason: Text)
+
+pub data Sample { date: Date, analysis: Analysis }
+
+pub type Site { pub readonly name: Text, pub readonly samples: List<Sample> }
+  claim every at in 1..@samples.size { @samples[at - 1].date <= @samples[at].date }
+
+// Puts the samples in date order. Those from one day keep the order that they came in.
+pub fn Site.new(take name: Text, samples: [Sample]) -> Site {
+  claim is_permutation(result.samples, samples)
+
+  Site { name, samples: samples.sorted_by(sample => sample.date) }
+}
+
+pub data Survey {
+  sites: List<Site>,  // In the order in which the file first names them.
+  unused_columns: List<Text>,
+}
+
+// Reads a CSV file with the columns site and date, and a concentration in mg/L for each ion.
+pub fn parse(text: Str, ions: [Ion]) -> Survey {
+  var rows = sheet.open(text), by_site = Map<Text, (Text, List<Sample>)>()
+  site_column = rows.column("site")
+  date_column = rows.column("date")
+  ion_columns = ions.map(ion => rows.column(ion.name))
+  while rows.next_row() {
+    name = rows.cell(site_column)
+    if name.is_empty() { fail rows.mistake("the sample has no site") }
+    date = Date.parse(rows.cell(date_column))
+      else fail rows.mistake("'{rows.cell(date_column)}' isn't a date such as 2026-03-14")
+    sample = Sample { date, analysis: read_analysis(rows, ions, ion_columns) }
+    by_site.get_or_insert(unicode.name_key(name), (name, [])).1.push(sample)
+  }
+
+  if by_site.is_empty() { fail Mistake { line: none, message: "there are no samples" } }
+  var unused_columns = List<Text>()
+  for column, name in rows.column_names() {
+    is_used = column == site_column or column == date_column or ion_columns.has(column)
+    if not is_used and not name.is_empty() { unused_columns.push(name) }
+  }
+
+  Survey { sites: by_site.map((_, (name, samples)) => Site(name, samples)), unused_columns }
+}
+
+fn read_analysis(rows: Sheet, ions: [Ion], columns: [Int]) -> Analysis {
+  var solutes = List<Solute>(), unmeasured = List<Text>()
+  for at, ion in ions {
+    if rows.cell(columns[at]).is_empty() {
+      unmeasured.push(ion.name)
+    } else {
+      solutes.push(Solute { corner: ion.corner, charge: read_charge(rows, ion, columns[at]) })
+    }
+  }
+
+  if not unmeasured.is_empty() { return :incomplete("no value for {unmeasured.join(", ")}") }
+  complete = Water(solutes) catch problem {
+    return match problem {
+      :no_positive_charge => :incomplete("no positive ions")
+      :no_negative_charge => :incomplete("no negative ions")
+      :too_concentrated => fail rows.mistake("the ions add up to more than any water can hold")
+    }
+  }
+
+  :complete(complete)
+}
+
+// A laboratory writes <0.05 for an ion that it looked for and couldn't detect. That counts as 0.
+fn read_charge(rows: Sheet, ion: Ion, column: Int) -> Charge {
+  cell = rows.cell(column)
+  number = cell.trim_prefix("<").trim().to_float()
+    else fail rows.mistake("{ion.name} is '{cell}', which isn't a number")
+  if number < 0.0 { fail rows.mistake("{ion.name} is {cell}, which is below 0") }
+  if cell.starts_with("<") { return 0 }
+  water.charge_of(ion, number)
+    else fail rows.mistake("{ion.name} is {cell}, which is more than any water can hold")
+}

@@ -1,0 +1,73 @@
+import ./fixtures { survey_of, unit_ions, water_of }
+
+fn analysis_of(cells: Str) -> Analysis {
+  survey_of("Weir,2026-01-01,{cells}").sites[0].samples[0].analysis
+}
+
+test "samples are gathered by site, however it's capitalized, and put in date order" {
+  sites = survey_of("""
+    Weir,2026-03-01,1,0,0,1,0,0
+    Adit,2026-02-01,2,0,0,1,0,0
+    weir ,2025-12-31,3,0,0,1,0,0
+    WEIR,2026-03-01,4,0,0,1,0,0
+    """).sites
+  expect sites.map(site => site.name) == ["Weir", "Adit"]
+  expect sites[0].samples.map(sample => "{sample.date}")
+    == ["2025-12-31", "2026-03-01", "2026-03-01"]
+  expect sites[0].samples.map(sample => sample.analysis)
+    == [3, 1, 4].map(calcium => Analysis.complete(water_of([
+      calcium * 1_000_000,
+      0,
+      0,
+      1_000_000,
+      0,
+      0,
+    ])))
+}
+
+test "columns are found by name, and the others are reported" {
+  found = parse(
+    "cl,SO4,pH,HCO3,Date,Na,Mg,Ca,Site,\n6,5,7.1,4,2026-01-01,3,2,1,Weir,",
+    ions.parse(unit_ions),
+  )
+  expect found.sites[0].samples[0].analysis == analysis_of("1,2,3,4,5,6")
+  expect found.unused_columns == ["ph"]
+}
+
+test "a value below the detection limit is 0, but a blank is not" {
+  expect analysis_of("1,{each("<0.05", "< 2")},1,1,1,1") == analysis_of("1,0,1,1,1,1")
+  expect analysis_of("1,,1,1, ,1") == :incomplete("no value for Mg, SO4")
+}
+
+test "a sample without charge of both signs is incomplete" {
+  expect analysis_of("0,0,<1,1,1,1") == :incomplete("no positive ions")
+  expect analysis_of("1,1,1,0,0,0") == :incomplete("no negative ions")
+}
+
+test "a cell that can't be a concentration is refused, even in an incomplete sample" {
+  cell = each("-1", "<-1", "abc", "<", "NaN", "inf", "1e300", ">5", "\"1,5\"")
+  expect analysis_of("{each("", "1")},{cell},1,1,1,1") fails Mistake { line: 2, .. }
+}
+
+test "other mistakes say what's wrong" {
+  expect analysis_of("9e5,0,0,9e5,0,0") fails Mistake {
+    line: 2,
+    message: "the ions add up to more than any water can hold",
+  }
+
+  expect survey_of("Weir,2026-02-30,1,1,1,1,1,1") fails Mistake {
+    line: 2,
+    message: "'2026-02-30' isn't a date such as 2026-03-14",
+  }
+
+  expect survey_of(",2026-02-03,1,1,1,1,1,1") fails Mistake {
+    line: 2,
+    message: "the sample has no site",
+  }
+
+  expect survey_of("") fails Mistake { line: none, message: "there are no samples" }
+  expect parse("site,date,Ca,Mg,Na,HCO3,S04,Cl", ions.parse(unit_ions)) fails Mistake {
+    line: none,
+    message: "there's no column named 'SO4'",
+  }
+}
