@@ -14,7 +14,7 @@ const origin_x = 88.0
 // As in SVG, y grows downward.
 pub data Pixel { x: F64, y: F64 }
 
-Pixel is Shown {
+pub Pixel is Shown {
   fn text(self) -> Text { "{@x.round_to(2)},{@y.round_to(2)}" }
 }
 

@@ -1,0 +1,30 @@
+// Puts the whole SVG file together.
+import markup
+import ./canvas { margin, width }
+import ./frame
+import ./ions { Ion }
+import ./plot
+import ./survey { Survey }
+import ./water { Percent }
+
+const style: Html = embed "style.html"
+
+// All that a figure shows.
+pub data Figure { title: Text, ions: List<Ion>, survey: Survey, tolerance: Percent }
+
+pub fn Figure.svg(self) -> Text {
+  height = canvas.base_line + 80
+  page: Html = """
+    <svg xmlns='http://www.w3.org/2000/svg' width='{width}' height='{height}' viewBox='0 0 {width} {height}'>
+    <title>{@title}</title>
+    {style}
+    <rect width='{width}' height='{height}' fill='white'/>
+    <text class='title' x='{margin}' y='48'>{canvas.fitted(@title, 70)}</text>
+    <text class='quiet' x='{margin}' y='70'>Each axis is a percentage of the positive or the negative charge.</text>
+    {frame.draw(@ions)}
+    {plot.draw_samples(@survey.sites, @tolerance)}
+    </svg>
+
+    """
+  page.xml()
+}
