@@ -14,6 +14,8 @@ const origin_x = 88.0
 // As in SVG, y grows downward.
 pub data Pixel { x: F64, y: F64 }
 
+pub fn Pixel.new(x: Int, y: Int) -> Pixel { Pixel { x: F64(x), y: F64(y) } }
+
 pub Pixel is Shown {
   fn text(self) -> Text { "{@x.round_to(2)},{@y.round_to(2)}" }
 }

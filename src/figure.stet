@@ -3,6 +3,7 @@ import markup
 import ./canvas { margin, width }
 import ./frame
 import ./ions { Ion }
+import ./legend
 import ./plot
 import ./survey { Survey }
 import ./water { Percent }
@@ -22,6 +23,9 @@ pub fn Figure.svg(self) -> Text {
     <text class='title' x='{margin}' y='48'>{canvas.fitted(@title, 70)}</text>
     <text class='quiet' x='{margin}' y='70'>Each axis is a percentage of the positive or the negative charge.</text>
     {frame.draw(@ions)}
+    {legend.draw_sites(@survey.sites)}
+    {legend.draw_key(@tolerance)}
+    {plot.draw_tracks(@survey.sites)}
     {plot.draw_samples(@survey.sites, @tolerance)}
     </svg>
 

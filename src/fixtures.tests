@@ -14,3 +14,8 @@ pub fn water_of(charges: [Int]) -> Water {
 pub const header = "site,date,Ca,Mg,Na,HCO3,SO4,Cl\n"
 
 pub fn survey_of(rows: Str) -> Survey { survey.parse(header + rows, ions.parse(unit_ions)) }
+
+// Each piece of the text that's between `start` and the next `end`.
+pub fn between(text: Str, start: Str, end: Str) -> List<Text> {
+  text.split_text(start)[1..].map(rest => Text(rest.cut_text(end).0))
+}

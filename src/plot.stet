@@ -25,3 +25,21 @@ pub fn draw_samples(sites: [Site], tolerance: Percent) -> Html {
 
   Html.join(groups)
 }
+
+// Links each site's marks in date order, in each panel. A link passes over an incomplete sample.
+pub fn draw_tracks(sites: [Site]) -> Html {
+  var tracks = List<Html>()
+  for index, site in sites {
+    var stops = List<[piper.Point; 3]>()
+    for sample in site.samples {
+      if sample.analysis is :complete(measured) { stops.push(piper.points(measured)) }
+    }
+
+    if stops.size < 2 { continue }
+    for panel in 0..3 {
+      tracks.push(symbols.draw_track(index, stops.map(points => pixel(points[panel]))))
+    }
+  }
+
+  Html.join(tracks)
+}

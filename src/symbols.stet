@@ -16,6 +16,9 @@ const outlines: List<Text> = [
   "M0,12L10.5,-6.5H-10.5Z",                 // Inverted triangle
 ]
 
+// The site whose marks are grey circles. The key borrows its style.
+pub const grey = 15
+
 pub fn colour(site: Size) -> Str { colours[site % colours.size] }
 
 fn outline(site: Size) -> Str { outlines[site % outlines.size] }
@@ -30,4 +33,23 @@ pub fn draw_mark(look: Look, at: Pixel) -> Html {
   number: Html =
     "<text y='{F64(size) * 0.35}' font-size='{size}' fill='{stroke}'>{look.number}</text>"
   "<g class='mark' transform='translate({at.text()})'>{ring}{shape}{number}</g>"
+}
+
+// On a shorter link, the marks would hide the arrow.
+const shortest_link_with_arrow = 30.0
+
+// A line through the stops, with an arrow halfway along each link.
+pub fn draw_track(site: Size, stops: [Pixel]) -> Html {
+  var arrows = List<Html>()
+  for at in 1..stops.size {
+    (from, to) = (stops[at - 1], stops[at])
+    length = from.distance_to(to)
+    if length < shortest_link_with_arrow { continue }
+    transform = "translate({from.toward(to, length / 2.0)}) rotate({from.angle_to(to)})"
+    arrows.push("<path d='M5,0L-4,4V-4Z' transform='{transform}'/>")
+  }
+
+  points = stops.map(stop => stop.text()).join(" ")
+  line: Html = "<polyline points='{points}' stroke='{colour(site)}'/>"
+  "<g class='track' fill='{colour(site)}'>{line}{arrows}</g>\n"
 }

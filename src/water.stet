@@ -17,6 +17,9 @@ pub type Share = Int where 0 <= it <= whole
 pub type Hundredths = Decimal(2)
 pub type Percent = Hundredths where 0 <= it <= 100
 
+// Writes 5.00 as "5%".
+pub fn percent_text(percent: Hundredths) -> Text { "{percent.text().without_trailing_zeros()}%" }
+
 // Returns none if the concentration is negative, or is more than any water could hold.
 pub fn charge_of(ion: Ion, milligrams_per_litre: F64) -> Charge? {
   if milligrams_per_litre < 0.0 { return none }

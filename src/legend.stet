@@ -1,0 +1,48 @@
+// The legends on each side of the diamond: the sites at the left, and the key at the right.
+import markup
+import ./canvas { Pixel, margin }
+import ./piper { Look }
+import ./survey { Site }
+import ./symbols { draw_mark, grey }
+import ./water { Percent, percent_text }
+
+const top = 130
+const spacing = 27
+const key_left = 790
+const room_for_sites = 12
+
+fn line_y(line: Int) -> Int { top + spacing * (line + 1) }
+
+fn entry(left: Int, line: Int, symbol: Html, label: Html) -> Html {
+  "{symbol}<text x='{left + 44}' y='{line_y(line) + 4}'>{label}</text>\n"
+}
+
+fn mark_entry(left: Int, line: Int, look: Look, label: Html) -> Html {
+  entry(left, line, draw_mark(look, Pixel(left + 16, line_y(line))), label)
+}
+
+pub fn draw_sites(sites: [Site]) -> Html {
+  var entries = List<Html>()
+  for index, site in sites.first_items(room_for_sites) {
+    look = Look { site: index, number: 1, is_flagged: false }
+    entries.push(mark_entry(margin, index, look, canvas.fitted(site.name, 28)))
+  }
+
+  if sites.size > room_for_sites {
+    entries.push(entry(margin, room_for_sites, "", "and {sites.size - room_for_sites} more"))
+  }
+
+  "<text class='heading' x='{margin}' y='{top}'>Sites</text>\n{entries}"
+}
+
+pub fn draw_key(tolerance: Percent) -> Html {
+  plain = Look { site: grey, number: 2, is_flagged: false }
+  flagged = Look { ..plain, is_flagged: true }
+  link = symbols.draw_track(grey, [Pixel(key_left, line_y(1)), Pixel(key_left + 32, line_y(1))])
+  entries: List<Html> = [
+    mark_entry(key_left, 0, plain, "A site's second sample"),
+    entry(key_left, 1, link, "From one sample to the next"),
+    mark_entry(key_left, 2, flagged, "Flagged: imbalance over {percent_text(tolerance)}"),
+  ]
+  "<text class='heading' x='{key_left}' y='{top}'>Key</text>\n{entries}"
+}
