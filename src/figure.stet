@@ -4,6 +4,7 @@ import ./canvas { margin, width }
 import ./frame
 import ./ions { Ion }
 import ./legend
+import ./listing
 import ./plot
 import ./survey { Survey }
 import ./water { Percent }
@@ -14,7 +15,8 @@ const style: Html = embed "style.html"
 pub data Figure { title: Text, ions: List<Ion>, survey: Survey, tolerance: Percent }
 
 pub fn Figure.svg(self) -> Text {
-  height = canvas.base_line + 80
+  (rows, bottom) = listing.draw(@survey.sites, @tolerance, canvas.base_line + 100)
+  height = bottom + margin
   page: Html = """
     <svg xmlns='http://www.w3.org/2000/svg' width='{width}' height='{height}' viewBox='0 0 {width} {height}'>
     <title>{@title}</title>
@@ -27,6 +29,7 @@ pub fn Figure.svg(self) -> Text {
     {legend.draw_key(@tolerance)}
     {plot.draw_tracks(@survey.sites)}
     {plot.draw_samples(@survey.sites, @tolerance)}
+    {rows}
     </svg>
 
     """

@@ -29,7 +29,9 @@ pub fn draw_sites(sites: [Site]) -> Html {
   }
 
   if sites.size > room_for_sites {
-    entries.push(entry(margin, room_for_sites, "", "and {sites.size - room_for_sites} more"))
+    entries.push(
+      entry(margin, room_for_sites, "", "and {sites.size - room_for_sites} more, listed below")
+    )
   }
 
   "<text class='heading' x='{margin}' y='{top}'>Sites</text>\n{entries}"

@@ -38,9 +38,9 @@ test "the figure is printed, or saved with --out" with scenarios {
 
 test "--tolerance decides what's flagged" with scenarios {
   with_tool(() => {
-    // The key has one flag of its own.
-    expect piper().stdout.count("class='flag'") == 4
-    expect piper("--tolerance 8.33").stdout.count("class='flag'") == 4
+    // A flag is on three marks and in the table, and the key has one of its own.
+    expect piper().stdout.count("class='flag'") == 5
+    expect piper("--tolerance 8.33").stdout.count("class='flag'") == 5
     expect piper("--tolerance 8.34").stdout.count("class='flag'") == 1
     expect piper("--tolerance {each("-1", "101", "x")}").exit_code == 2
   })

@@ -3,6 +3,9 @@
   .title { font-size: 24px; font-weight: bold }
   .heading { font-size: 15px; font-weight: bold }
   .quiet { fill: #5f6873 }
+  .warning { fill: #b91c1c }
+  .number { text-anchor: end }
+  .band { fill: #f1efe9 }
   .panel { fill: #f8f7f3; stroke: #22272e; stroke-width: 1.3; stroke-linejoin: round }
   .grid { stroke: #d9d6cc; stroke-width: 0.8 }
   .ticks { stroke: #22272e }

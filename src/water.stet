@@ -69,8 +69,16 @@ pub fn Water.new(take solutes: List<Solute>) -> Water {
 
 pub fn Water.total(self) -> Charge { @positive + @negative }
 
-// The charge balance error, in percent. It's above 0 if there's more positive charge.
-pub fn Water.imbalance(self) -> F64 { 100.0 * F64(@positive - @negative) / F64(@total()) }
+// The charge balance error, in percent. It's above 0 if there's more positive charge. It's rounded
+// away from 0, so that a flagged sample never seems to be just within the tolerance.
+pub fn Water.imbalance(self) -> Hundredths {
+  claim every tolerance: Percent {
+    @is_balanced(tolerance) == (-tolerance.units <= result.units <= tolerance.units)
+  }
+
+  size = ((@positive - @negative).abs() * 10_000).ceil_div(@total())
+  Hundredths.units(if @positive < @negative { -size } else { size })
+}
 
 pub fn Water.is_balanced(self, tolerance: Percent) -> Bool {
   // The charges differ by no more than the tolerance, as a percentage of their sum.

@@ -26,6 +26,7 @@ test "ions in the same corner add up" {
 test "a sample that's exactly at the tolerance is balanced" {
   expect water_of([1050, 0, 0, 950, 0, 0]).imbalance() == 5.0
   expect water_of([950, 0, 0, 1050, 0, 0]).imbalance() == -5.0
+  expect water_of([1_050_001, 0, 0, 950_000, 0, 0]).imbalance() == 5.01
   expect water_of([1050, 0, 0, 950, 0, 0]).is_balanced(5)
   expect water_of([950, 0, 0, 1050, 0, 0]).is_balanced(5)
   expect not water_of([1051, 0, 0, 950, 0, 0]).is_balanced(5)

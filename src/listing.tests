@@ -1,0 +1,21 @@
+import ./fixtures { survey_of, table_rows }
+
+test "every sample has a row, which says why it's flagged or missing" {
+  found = survey_of("""
+    Weir,2026-02-01,1,1,,1,1,1
+    Adit,2026-01-01,1,1,0.1,1,1,0
+    Weir,2026-01-01,1,1,1,1,1,1
+    Weir,2026-03-01,1,1,1,1,2,1
+    """)
+  (drawn, bottom) = draw(found.sites, 5, 1000)
+  expect bottom == 1000 + 7 * row_height
+  expect table_rows(drawn.text()) == [
+    "Date | + meq/L | − meq/L | Imbalance",
+    "Weir",
+    "1 | 2026-01-01 | 3.000 | 3.000 | 0.00%",
+    "2026-02-01 | Incomplete, so not plotted: no value for Na",
+    "3 | 2026-03-01 | 3.000 | 4.000 | -14.29% | Flagged: its charges disagree by more than 5%",
+    "Adit",
+    "1 | 2026-01-01 | 2.100 | 2.000 | +2.44%",
+  ]
+}
