@@ -1,0 +1,135 @@
+// Fits one water as a blend of two others.
+//
+// The fit uses each ion's charge per litre, and not its share on the diagram. Only concentrations
+// mix in proportion to volume: a little strong seepage moves a mark most of the way.
+import ./water { Hundredths, Percent, Share, Water, whole }
+
+// Sources that differ by no more than a laboratory's usual error can't be told apart, so any share
+// would fit. This is a percentage of the stronger one's charge.
+const least_contrast = 5
+
+// A share is the part of the volume that's from the first source. A misfit is how far the blend is
+// from the sample, summed over the ions, as a percentage of the sample's charge.
+pub type Fit =
+  | close(share: Share, misfit: Hundredths)
+  | poor(misfit: Hundredths)
+  | beyond_first   // The best share is above 1.
+  | beyond_second  // The best share is below 0.
+  | sources_alike
+
+// The rule, in exact arithmetic. The code below calls none of this.
+
+spec fn level(sample: Water, ion: Int) -> Int {
+  if 0 <= ion < sample.solutes.size { sample.solutes[ion].charge } else { 0 }
+}
+
+// The least-squares share is `lean(sample, first, second) / lean(first, first, second)`.
+spec fn lean(sample: Water, first: Water, second: Water) -> Int {
+  range_list(0, second.solutes.size).sum(ion => {
+    (level(sample, ion) - level(second, ion)) * (level(first, ion) - level(second, ion))
+  })
+}
+
+spec fn contrast(first: Water, second: Water) -> Int {
+  range_list(0, first.solutes.size).sum(ion => (level(first, ion) - level(second, ion)).abs())
+}
+
+// How far one ion of the sample is from a blend with this share, in millionths of a Charge.
+spec fn ion_error(sample: Water, first: Water, second: Water, share: Int, ion: Int) -> Int {
+  blended = share * level(first, ion) + (whole - share) * level(second, ion)
+  (blended - whole * level(sample, ion)).abs()
+}
+
+spec fn blend_error(sample: Water, first: Water, second: Water, share: Int) -> Int {
+  range_list(0, sample.solutes.size).sum(ion => ion_error(sample, first, second, share, ion))
+}
+
+pub spec fn is_close_blend(
+  sample: Water,
+  first: Water,
+  second: Water,
+  share: Int,
+  limit: Percent,
+) -> Bool {
+  0 <= share <= whole
+    and blend_error(sample, first, second, share) * 10_000 <= limit.units * whole * sample.total()
+}
+
+// The three waters have to come from the same ion table.
+pub fn fit(sample: Water, first: Water, second: Water, max_misfit: Percent) -> Fit {
+  require sample.solutes.size == first.solutes.size == second.solutes.size
+
+  spec toward = lean(sample, first, second)
+  spec span = lean(first, first, second)
+
+  // Whatever the method, mixing the sources in a reported share gives back nearly the sample.
+  claim if result is :close(share, _) { is_close_blend(sample, first, second, share, max_misfit) }
+
+  // It's the least-squares share to the nearest millionth, and was in range before it was rounded.
+  claim if result is :close(share, _) {
+    0 <= toward <= span and 2 * (share * span - toward * whole).abs() <= span
+  }
+
+  // A share is withheld only for the reason that's given.
+  claim if result is :poor(_) {
+    span > 0
+      and not is_close_blend(
+        sample,
+        first,
+        second,
+        (2 * toward * whole + span) / (2 * span),
+        max_misfit,
+      )
+  }
+
+  claim (result is :sources_alike)
+    == (contrast(first, second) * 20 <= max(first.total(), second.total()))
+  claim if result is :beyond_first { toward > span }
+  claim if result is :beyond_second { toward < 0 }
+
+  if are_alike(first, second) { return :sources_alike }
+  numerator = project(sample, first, second)
+  denominator = project(first, first, second)
+  if numerator < 0 { return :beyond_second }
+  if numerator > denominator { return :beyond_first }
+  share = Int((2 * numerator * whole + denominator) / (2 * denominator))
+  misfit = misfit_of(sample, first, second, share)
+  if misfit <= max_misfit { :close(share, misfit) } else { :poor(misfit) }
+}
+
+fn are_alike(first: Water, second: Water) -> Bool {
+  var difference = 0
+  for ion, solute in first.solutes {
+    difference += (solute.charge - second.solutes[ion].charge).abs()
+  }
+
+  difference * 100 <= least_contrast * max(first.total(), second.total())
+}
+
+fn project(sample: Water, first: Water, second: Water) -> i128 {
+  claim result == lean(sample, first, second)
+
+  var sum: i128 = 0
+  for ion, base in second.solutes {
+    sum += i128(sample.solutes[ion].charge - base.charge)
+      * (first.solutes[ion].charge - base.charge)
+  }
+
+  sum
+}
+
+// It's rounded up, so that a poor fit never seems to be just within the limit.
+fn misfit_of(sample: Water, first: Water, second: Water, share: Share) -> Hundredths {
+  spec error = blend_error(sample, first, second, share) * 10_000
+  claim (result.units - 1) * whole * sample.total() < error <= result.units * whole * sample.total()
+
+  var sum = 0
+  for ion, solute in sample.solutes {
+    invariant sum == range_list(0, ion).sum(done => ion_error(sample, first, second, share, done))
+
+    blended = share * first.solutes[ion].charge + (whole - share) * second.solutes[ion].charge
+    sum += (blended - whole * solute.charge).abs()
+  }
+
+  Hundredths.units(sum.ceil_div(sample.total() * (whole / 10_000)))
+}

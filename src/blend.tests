@@ -1,0 +1,59 @@
+import ./fixtures { water_of }
+
+const seep: List<Int> = [8000, 10_000, 2000, 0, 19_000, 1000]
+const spring: List<Int> = [1400, 400, 200, 1600, 200, 200]
+
+fn fit_of(charges: [Int], max_misfit: Percent = 10) -> Fit {
+  fit(water_of(charges), water_of(seep), water_of(spring), max_misfit)
+}
+
+expect fit_of([3050, 2800, 650, 1200, 4900, 400]) == :close(250_000, 0)
+
+test "the sources themselves are the ends of the range" {
+  expect fit_of(seep) == :close(whole, 0)
+  expect fit_of(spring) == :close(0, 0)
+}
+
+test "a share just outside the range isn't reported, however close the fit" {
+  expect fit_of([8000, 10_000, 2000, 0, 19_001, 1000]) == :beyond_first
+  expect fit_of([1400, 400, 200, 1600, 199, 200]) == :beyond_second
+}
+
+test "a third source spoils the fit" {
+  salted = [3050, 2800, 3650, 1200, 4900, 3400]
+  expect fit_of(salted) is :poor(misfit) and 30 < misfit < 40
+}
+
+test "a misfit that's exactly at the limit is close" {
+  first = water_of([200, 0, 0, 0, 200, 0])
+  second = water_of([100, 0, 0, 0, 100, 0])
+  sample = water_of([135, 0, 15, 0, 135, 15])
+  expect fit(sample, first, second, 10) == :close(350_000, 10)
+  expect fit(sample, first, second, 9.99) == :poor(10)
+}
+
+test "sources that can't be told apart give no share" {
+  first = water_of([100, 0, 0, 0, 100, 0])
+  expect fit(first, first, first, 10) == :sources_alike
+  expect fit(first, first, water_of([95, 0, 0, 0, 95, 0]), 10) == :sources_alike
+  expect fit(first, first, water_of([95, 0, 0, 0, 94, 0]), 10) == :close(whole, 0)
+}
+
+test "the strongest and the weakest waters don't overflow" {
+  most = water.max_charge - 1
+  waters = [[most, 0, 0, 1, 0, 0], [0, 1, 0, 0, most, 0], [0, 0, 1, 0, 0, 1]].map(c => water_of(c))
+  (sample, first, second) = (each(0..3), each(0..3), each(0..3))
+  result = fit(waters[sample], waters[first], waters[second], 0)
+  expect (result is :close(_, _)) == (first != second and (sample == first or sample == second))
+}
+
+type Whole = Int where 0 <= it <= 100
+
+test "a true blend gives back its share" (a: [u16; 6], b: [u16; 6], percent: Whole) {
+  // The first source has far more sulfate, so the two are never alike.
+  first = List.filled_by(6, i => 100 * (Int(a[i]) + if i == 4 { 200_000 } else { 1 }))
+  second = List.filled_by(6, i => 100 * (Int(b[i]) + 1))
+  mixed = water_of(List.filled_by(6, i => (percent * first[i] + (100 - percent) * second[i]) / 100))
+  expect fit(mixed, water_of(first), water_of(second), 0) == :close(percent * 10_000, 0)
+  expect fit(mixed, water_of(second), water_of(first), 0) == :close(whole - percent * 10_000, 0)
+}
