@@ -1,0 +1,53 @@
+import ./fixtures { survey_of }
+
+const spring = "Spring,2026-01-01,1,0,0,1,0,0\n"
+
+// Estimates the first sample of the file's first site.
+fn estimate_of(rows: Str) -> Estimate? {
+  sites = survey_of(rows).sites
+  Mixing(sites, ("adit", "Spring"), 5, 10).estimate(sites[0].samples[0])
+}
+
+test "a seep that has weakened is compared as it was at the time" {
+  adit = "Adit,2026-01-01,0,20,0,0,20,0\nAdit,2027-01-01,0,10,0,0,10,0\n"
+  expect estimate_of("Weir,2026-02-01,0.75,5,0,0.75,5,0\n{adit}{spring}")?.fit == :close(250_000, 0)
+  expect estimate_of("Weir,2026-12-01,0.5,5,0,0.5,5,0\n{adit}{spring}")?.fit == :close(500_000, 0)
+}
+
+test "a flagged or incomplete sample gets no estimate" {
+  weir = each("0.5,5,0,0.5,6,0", "0.5,5,,0.5,5,0")
+  expect estimate_of("Weir,2026-01-01,{weir}\nAdit,2026-01-01,0,10,0,0,10,0\n{spring}") is none
+}
+
+test "a flagged sample doesn't stand for its source, even on the same day" {
+  adit = "Adit,2026-01-01,0,10,0,0,12,0\nAdit,1999-01-01,0,10,0,0,10,0\n"
+  expect estimate_of("Weir,2026-01-01,0.5,5,0,0.5,5,0\n{adit}{spring}")?.fit == :close(500_000, 0)
+}
+
+test "the sources have to be two sites, each with a balanced sample" {
+  sites = survey_of("Adit,2026-01-01,0,10,0,0,12,0\nAdit,2026-01-02,,1,1,1,1,1\n{spring}").sites
+  expect Mixing(sites, ("Spring", "Shaft"), 5, 10) fails :unknown_site("Shaft")
+  expect Mixing(sites, ("adit", "Spring"), 5, 10) fails :no_balanced_sample("Adit")
+  expect Mixing(sites, ("spring", "Spring"), 5, 10) fails :same_site
+}
+
+type Day = Int where 1 <= it <= 9
+
+test "a source's reading is the nearest balanced one" (
+  others: List<(Day, Bool)>,
+  one: Day,
+  day: Day,
+) {
+  // Each row has its own amount of magnesium, by which we can tell which was chosen.
+  visits = others + [(one, true)]
+  var rows = "Weir,2026-01-0{day},1,1,1,1,1,1\n{spring}", best = (99, 0, 0)
+  for at, (visited, is_balanced) in visits {
+    rows.add(
+      "Adit,2026-01-0{visited},0,{at + 1},0,0,{if is_balanced { at + 1 } else { 3 * (at + 1) }},0\n"
+    )
+    rank = ((visited - day).abs(), Int(visited), at + 1)
+    if is_balanced and rank < best { best = rank }
+  }
+
+  expect estimate_of(rows)?.first.water.positive == best.2 * 1_000_000
+}
