@@ -5,6 +5,7 @@ import ./frame
 import ./ions { Ion }
 import ./legend
 import ./listing
+import ./mixing { Mixing }
 import ./plot
 import ./survey { Survey }
 import ./water { Percent }
@@ -12,10 +13,10 @@ import ./water { Percent }
 const style: Html = embed "style.html"
 
 // All that a figure shows.
-pub data Figure { title: Text, ions: List<Ion>, survey: Survey, tolerance: Percent }
+pub data Figure { title: Text, ions: List<Ion>, survey: Survey, tolerance: Percent, mix: Mixing? }
 
 pub fn Figure.svg(self) -> Text {
-  (rows, bottom) = listing.draw(@survey.sites, @tolerance, canvas.base_line + 100)
+  (rows, bottom) = listing.draw(@survey.sites, @tolerance, @mix, canvas.base_line + 100)
   height = bottom + margin
   page: Html = """
     <svg xmlns='http://www.w3.org/2000/svg' width='{width}' height='{height}' viewBox='0 0 {width} {height}'>

@@ -1,10 +1,11 @@
 // The table below the diagram, which has a row for every sample.
 import markup
 import ./canvas { Pixel, margin, width }
+import ./mixing { Estimate, Mixing }
 import ./piper
 import ./survey { Sample, Site }
 import ./symbols
-import ./water { Charge, Percent, Water, percent_text }
+import ./water { Charge, Percent, Share, Water, percent_text, whole }
 
 const row_height = 28
 
@@ -14,13 +15,29 @@ const positive_x = 250
 const negative_x = 330
 const imbalance_x = 415
 const note_x = 445
+const share_x = 705
+const misfit_x = 780
+const sources_x = 810
+
+const bar_width = 190
 
 // Returns the table, and the y at which it ends.
-pub fn draw(sites: [Site], tolerance: Percent, top: Int) -> (Html, Int) {
-  var rows: List<Html> = [draw_headings()]
+pub fn draw(sites: [Site], tolerance: Percent, mix: Mixing?, top: Int) -> (Html, Int) {
+  var rows: List<Html> = [draw_headings(mix)]
   for index, site in sites {
-    rows.push(draw_site_name(site.name))
-    for at, sample in site.samples { rows.push(draw_row(sample, index, at + 1, tolerance)) }
+    rows.push(
+      draw_site_name(site.name, is_source: mix is some(sources) and sources.is_source(index))
+    )
+    for at, sample in site.samples {
+      var row = draw_row(sample, index, at + 1, tolerance)
+      if mix is some(sources)
+          and not sources.is_source(index)
+          and sources.estimate(sample) is some(estimate) {
+        row.add(draw_estimate(estimate, symbols.colour(sources.first.site)))
+      }
+
+      rows.push(row)
+    }
   }
 
   var placed = List<Html>()
@@ -35,19 +52,26 @@ fn text_cell(x: Int, content: Html) -> Html { "<text x='{x}' y='4'>{content}</te
 
 fn number_cell(x: Int, number: Str) -> Html { "<text class='number' x='{x}' y='4'>{number}</text>" }
 
-fn draw_headings() -> Html {
-  cells = [
+fn draw_headings(mix: Mixing?) -> Html {
+  var cells: List<Html> = [
     text_cell(date_x, "Date"),
     number_cell(positive_x, "+ meq/L"),
     number_cell(negative_x, "− meq/L"),
     number_cell(imbalance_x, "Imbalance"),
   ]
+  if mix is some(sources) {
+    cells.push(text_cell(note_x, "Share of the water from {canvas.fitted(sources.first.name, 18)}"))
+    cells.push(number_cell(misfit_x, "Misfit"))
+    cells.push(text_cell(sources_x, "Sources sampled on"))
+  }
+
   "<g class='quiet'>{cells}</g>"
 }
 
-fn draw_site_name(name: Str) -> Html {
+fn draw_site_name(name: Str, is_source: Bool) -> Html {
+  role = if is_source { " (source)" } else { "" }
   band: Html = "<rect class='band' x='{margin}' y='-12' width='{width - 2 * margin}' height='24'/>"
-  "{band}<text class='heading' x='{margin + 8}' y='5'>{canvas.fitted(name, 100)}</text>"
+  "{band}<text class='heading' x='{margin + 8}' y='5'>{canvas.fitted(name, 100)}{role}</text>"
 }
 
 fn draw_row(sample: Sample, site: Size, number: Int, tolerance: Percent) -> Html {
@@ -84,3 +108,41 @@ fn draw_charges(measured: Water) -> Html {
 }
 
 fn milliequivalents(charge: Charge) -> Text { (F64(charge) / 1e6).to_fixed(3) }
+
+fn draw_estimate(estimate: Estimate, colour: Str) -> Html {
+  verdict: Html = match estimate.fit {
+    :close(share, _) => draw_share(share, colour)
+    :poor(_) => no_share("the fit is poor")
+    :beyond_first => no_share("it would be above 100%")
+    :beyond_second => no_share("it would be below 0%")
+    :sources_alike => no_share("the sources are too alike")
+  }
+
+  misfit: Html = match estimate.fit {
+    :close(_, percent) | :poor(percent) => number_cell(misfit_x, "{percent}%")
+    :beyond_first | :beyond_second | :sources_alike => ""
+  }
+
+  dates = "{estimate.first.date} and {estimate.second.date}"
+  Html.join([verdict, misfit, text_cell(sources_x, "{dates}")])
+}
+
+fn no_share(reason: Str) -> Html {
+  "<text class='quiet' x='{note_x}' y='4'>No share: {reason}</text>"
+}
+
+fn draw_share(share: Share, colour: Str) -> Html {
+  filled = (F64(bar_width * share) / F64(whole)).round_to(2)
+  Html.join([
+    "<rect class='band' x='{note_x}' y='-7' width='{bar_width}' height='14'/>",
+    "<rect x='{note_x}' y='-7' width='{filled}' height='14' fill='{colour}'/>",
+    "<text class='number share' x='{share_x}' y='4'>{share_text(share)}</text>",
+  ])
+}
+
+// A trace of strong seepage matters, so a share near either end isn't rounded to 0% or 100%.
+fn share_text(share: Share) -> Text {
+  from_end = min(share, whole - share)
+  places = if from_end == 0 or from_end >= 10_000 { 1 } else { 5 - from_end.ilog10() }
+  "{(F64(share) * 100.0 / F64(whole)).to_fixed(min(places, 4))}%"
+}

@@ -7,7 +7,7 @@ test "every sample has a row, which says why it's flagged or missing" {
     Weir,2026-01-01,1,1,1,1,1,1
     Weir,2026-03-01,1,1,1,1,2,1
     """)
-  (drawn, bottom) = draw(found.sites, 5, 1000)
+  (drawn, bottom) = draw(found.sites, 5, none, 1000)
   expect bottom == 1000 + 7 * row_height
   expect table_rows(drawn.text()) == [
     "Date | + meq/L | − meq/L | Imbalance",
@@ -18,4 +18,9 @@ test "every sample has a row, which says why it's flagged or missing" {
     "Adit",
     "1 | 2026-01-01 | 2.100 | 2.000 | +2.44%",
   ]
+}
+
+test "a share near either end keeps its digits" {
+  expect [0, 3, 47, 520, 9000, 10_000, 253_400, 999_999, whole].map(share => share_text(share))
+    == ["0.0%", "0.0003%", "0.0047%", "0.052%", "0.90%", "1.0%", "25.3%", "99.9999%", "100.0%"]
 }

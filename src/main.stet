@@ -4,6 +4,7 @@ import io
 import system
 import ./figure { Figure }
 import ./ions
+import ./mixing { BadSource, Mixing }
 import ./sheet { Mistake }
 import ./survey
 import ./water { Percent }
@@ -15,6 +16,8 @@ data Options {
   out: cli.File?,  // save the SVG here instead of printing it
   title: Text = "Piper diagram",  // the figure's heading
   tolerance: Percent = 5,  // flag a sample whose charges differ by more than this % of their sum
+  mix: (Text, Text)?,  // estimate each other sample's share from the first of these two sites
+  max_misfit: Percent = 10,  // report a share only if the blend is within this % of the sample
 }
 
 Options is cli.Cli {
@@ -41,6 +44,16 @@ fn read_file(path: Path) -> Text {
 fn mistake_in(file_name: Str, mistake: Mistake) -> Failure {
   place = if mistake.line is some(line) { "{file_name}, line {line}" } else { "{file_name}" }
   Failure { trouble: :bad_data, message: "{place}: {mistake.message}" }
+}
+
+fn bad_source(problem: BadSource) -> Failure {
+  message: Text = match problem {
+    :unknown_site(name) => "no site is named '{name}'"
+    :no_balanced_sample(name) => "every sample from '{name}' is flagged or incomplete"
+    :same_site => "the two sources are the same site"
+  }
+
+  Failure { trouble: :bad_data, message: "--mix: {message}" }
 }
 
 fn check_not_input(out: Path, input: Path) {
@@ -73,11 +86,19 @@ fn run(options: Options) {
     )
   }
 
+  var mix: Mixing? = none
+  if options.mix is some(names) {
+    mix = Mixing(found.sites, names, options.tolerance, options.max_misfit) catch e {
+      fail bad_source(e)
+    }
+  }
+
   svg = Figure {
     title: options.title,
     ions: ion_table,
     survey: found,
     tolerance: options.tolerance,
+    mix,
   }.svg()
 
   io.save_or_print(options.out?.path(), add => add(svg)) catch e {

@@ -1,6 +1,6 @@
 // These tests run the real main on a simulated machine.
 import server/scenarios { CommandResult, check_all_or_nothing, run_command, write_file }
-import ./fixtures { header, unit_ions }
+import ./fixtures { header, table_rows, unit_ions }
 
 const rows = """
   Adit,2026-01-10,8,10,2,0,19,1
@@ -43,6 +43,54 @@ test "--tolerance decides what's flagged" with scenarios {
     expect piper("--tolerance 8.33").stdout.count("class='flag'") == 5
     expect piper("--tolerance 8.34").stdout.count("class='flag'") == 1
     expect piper("--tolerance {each("-1", "101", "x")}").exit_code == 2
+  })
+}
+
+test "--mix gives each other sample a share, or the reason that it has none" with scenarios {
+  with_tool(() => {
+    write_file(
+      "in.csv",
+      header + rows + """
+
+        Weir,2026-04-10,3.05,2.8,3.65,1.2,4.9,3.4
+        Weir,2026-05-10,16,20,4,0,38,2
+        Weir,2026-06-10,0.7,0.2,0.1,0.8,0.1,0.1
+        Spring,2026-06-01,1.4,0.4,0.2,1.6,0.2,0.2
+        Adit,2027-01-01,1.4,0.4,0.2,1.6,0.2,0.2
+        Weir,2027-01-01,1.4,0.4,0.2,1.6,0.2,0.2
+        """,
+    )
+    expect table_rows(piper("--mix Adit Spring").stdout) == [
+      "Date | + meq/L | − meq/L | Imbalance | Share of the water from Adit | Misfit | Sources sampled on",
+      "Adit (source)",
+      "1 | 2026-01-10 | 20.000 | 20.000 | 0.00%",
+      "2 | 2027-01-01 | 2.000 | 2.000 | 0.00%",
+      "Spring (source)",
+      "1 | 2026-01-10 | 2.000 | 2.000 | 0.00%",
+      "2 | 2026-06-01 | 2.000 | 2.000 | 0.00%",
+      "Weir",
+      "1 | 2026-01-10 | 6.500 | 6.500 | 0.00% | 25.0% | 0.00% | 2026-01-10 and 2026-01-10",
+      "2 | 2026-02-10 | 6.500 | 5.500 | +8.34% | Flagged: its charges disagree by more than 5%",
+      "2026-03-10 | Incomplete, so not plotted: no value for Mg",
+      "4 | 2026-04-10 | 9.500 | 9.500 | 0.00% | No share: the fit is poor | 34.40% | 2026-01-10 and 2026-06-01",
+      "5 | 2026-05-10 | 40.000 | 40.000 | 0.00% | No share: it would be above 100% | 2026-01-10 and 2026-06-01",
+      "6 | 2026-06-10 | 1.000 | 1.000 | 0.00% | No share: it would be below 0% | 2026-01-10 and 2026-06-01",
+      "7 | 2027-01-01 | 2.000 | 2.000 | 0.00% | No share: the sources are too alike | 2027-01-01 and 2026-06-01",
+    ]
+    expect table_rows(piper("--mix Spring Adit").stdout)[8].contains("| 75.0% |")
+    expect table_rows(piper("--mix Adit Spring --tolerance 9").stdout)[9].contains("| 21.2% |")
+    expect table_rows(piper("--mix Adit Spring --max-misfit 40").stdout)[11].contains("| 26.6% |")
+  })
+}
+
+test "--mix needs two usable sites" with scenarios {
+  with_tool(() => {
+    expect piper("--mix Adit").exit_code == 2
+    expect piper("--mix Adit Shaft") == refusal(1, "--mix: no site is named 'Shaft'")
+    expect piper("--mix Adit adit") == refusal(1, "--mix: the two sources are the same site")
+    write_file("in.csv", "{header}{rows}\nShaft,2026-01-10,1,1,1,2,2,2")
+    expect piper("--mix Shaft Spring")
+      == refusal(1, "--mix: every sample from 'Shaft' is flagged or incomplete")
   })
 }
 

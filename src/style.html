@@ -5,6 +5,7 @@
   .quiet { fill: #5f6873 }
   .warning { fill: #b91c1c }
   .number { text-anchor: end }
+  .share { font-weight: bold }
   .band { fill: #f1efe9 }
   .panel { fill: #f8f7f3; stroke: #22272e; stroke-width: 1.3; stroke-linejoin: round }
   .grid { stroke: #d9d6cc; stroke-width: 0.8 }
