@@ -18,6 +18,11 @@ pub data Figure { title: Text, ions: List<Ion>, survey: Survey, tolerance: Perce
 pub fn Figure.svg(self) -> Text {
   (rows, bottom) = listing.draw(@survey.sites, @tolerance, @mix, canvas.base_line + 100)
   height = bottom + margin
+  var mixing_lines: Html = ""
+  if @mix is some(mix) {
+    mixing_lines = "{plot.draw_mixing_lines(@survey.sites, mix)}{legend.draw_mixing_key(mix)}"
+  }
+
   page: Html = """
     <svg xmlns='http://www.w3.org/2000/svg' width='{width}' height='{height}' viewBox='0 0 {width} {height}'>
     <title>{@title}</title>
@@ -28,6 +33,7 @@ pub fn Figure.svg(self) -> Text {
     {frame.draw(@ions)}
     {legend.draw_sites(@survey.sites)}
     {legend.draw_key(@tolerance)}
+    {mixing_lines}
     {plot.draw_tracks(@survey.sites)}
     {plot.draw_samples(@survey.sites, @tolerance)}
     {rows}

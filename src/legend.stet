@@ -1,6 +1,7 @@
 // The legends on each side of the diamond: the sites at the left, and the key at the right.
 import markup
 import ./canvas { Pixel, margin }
+import ./mixing { Mixing }
 import ./piper { Look }
 import ./survey { Site }
 import ./symbols { draw_mark, grey }
@@ -48,3 +49,16 @@ pub fn draw_key(tolerance: Percent) -> Html {
   ]
   "<text class='heading' x='{key_left}' y='{top}'>Key</text>\n{entries}"
 }
+
+// Goes on below `draw_key`.
+pub fn draw_mixing_key(mix: Mixing) -> Html {
+  line: Html = "<path class='mixing' d='M{key_left + 3},{line_y(3)}h26'/>"
+  Html.join([
+    entry(key_left, 3, line, "Blends of {canvas.fitted(mix.first.name, 22)}"),
+    key_note(line_y(3) + 22, "and {canvas.fitted(mix.second.name, 26)}"),
+    key_note(line_y(3) + 46, "A share needs a misfit"),
+    key_note(line_y(3) + 64, "of at most {percent_text(mix.max_misfit)}"),
+  ])
+}
+
+fn key_note(y: Int, text: Html) -> Html { "<text x='{key_left + 44}' y='{y}'>{text}</text>" }

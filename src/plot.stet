@@ -1,6 +1,8 @@
 // The samples, as they're drawn on the diagram.
 import markup
+import time { Date }
 import ./canvas { pixel }
+import ./mixing { Mixing }
 import ./piper
 import ./survey { Site }
 import ./symbols
@@ -42,4 +44,21 @@ pub fn draw_tracks(sites: [Site]) -> Html {
   }
 
   Html.join(tracks)
+}
+
+// Joins each pair of source samples that an estimate used. Their blends lie along that line.
+pub fn draw_mixing_lines(sites: [Site], mix: Mixing) -> Html {
+  var drawn = Set<(Date, Date)>(), route = ""
+  for index, site in sites {
+    if mix.is_source(index) { continue }
+    for sample in site.samples {
+      estimate = mix.estimate(sample) else continue
+      if not drawn.add((estimate.first.date, estimate.second.date)) { continue }
+      from = piper.points(estimate.first.water)
+      to = piper.points(estimate.second.water)
+      for panel in 0..3 { route.add("M{pixel(from[panel])}L{pixel(to[panel])}") }
+    }
+  }
+
+  "<path class='mixing' d='{route}'/>"
 }

@@ -33,3 +33,16 @@ test "a sample's three marks differ only in where they are" {
   expect Set.of(looks.map(three => three[0])).size == 4
   expect looks.map(three => three[0].contains("class='flag'")) == [false, false, true, false]
 }
+
+test "a mixing line is drawn once for each pair of source samples that's used" {
+  sites = survey_of("""
+    Adit,2026-01-01,0,1,0,0,1,0
+    Adit,2030-01-01,0,0,1,0,0,1
+    Spring,2026-01-01,1,0,0,1,0,0
+    Weir,2026-01-01,1,1,0,1,1,0
+    Weir,2026-02-01,2,1,0,2,1,0
+    """).sites
+  drawn = draw_mixing_lines(sites, Mixing(sites, ("Adit", "Spring"), 5, 10))
+  expect between(drawn.text(), " d='", "'")
+    == ["M298,536.27L88,900M802,536.27L592,900M550,99.79L340,463.52"]
+}

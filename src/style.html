@@ -14,6 +14,7 @@
   .axis { font-size: 15px; font-weight: bold; text-anchor: middle }
   .mark { font-weight: bold; text-anchor: middle; stroke-width: 1.2; cursor: default }
   .flag { fill: none; stroke: #c81e1e; stroke-width: 1.6; stroke-dasharray: 3 2.1 }
+  .mixing { stroke: #f2c94c; stroke-width: 7; stroke-linecap: round; opacity: 0.4 }
   .track { opacity: 0.75 }
   .track polyline { fill: none; stroke-width: 1.5; stroke-linejoin: round }
   .projection { fill: none; stroke: #22272e; opacity: 0; pointer-events: none }
