@@ -24,7 +24,9 @@ Options is cli.Cli {
   samples as "SAMPLES",
   ions as "--ions FILE",
   out as "-o --out FILE",
-  tolerance as "--tolerance PERCENT"
+  tolerance as "--tolerance PERCENT",
+  mix as "--mix SITE SITE",
+  max_misfit as "--max-misfit PERCENT"
 }
 
 table Trouble | exit_code: u8 {

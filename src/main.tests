@@ -127,3 +127,10 @@ test "whatever fails, a saved figure is the old one or the new one" with scenari
 test "a figure that can't be saved is an error" with scenarios {
   with_tool(() => expect piper("-o missing/out.svg").exit_code == 3)
 }
+
+test "the help names each option's values" with scenarios {
+  with_tool(() => {
+    help = run_command("--help").stdout
+    expect help.contains("--mix SITE SITE") and help.contains("--max-misfit PERCENT")
+  })
+}
