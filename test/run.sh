@@ -20,8 +20,40 @@ expect_text() {
 
 example=$(dirname "$0")/../example
 
-expect_exit 0 "$PROGRAM" "$example/samples.csv" --ions "$example/ions.csv" -o figure.svg
-[ "$(grep -c "<g class='sample'>" figure.svg)" = 19 ]
+# Fails unless a real XML parser accepts the file, and finds this many samples with three marks each.
+expect_samples() {
+  python3 - "$1" "$2" <<'END'
+import sys
+from xml.etree import ElementTree
+
+samples = ElementTree.parse(sys.argv[1]).findall("*[@class='sample']")
+assert len(samples) == int(sys.argv[2]), len(samples)
+assert all(len(sample.findall("*[@class='mark']")) == 3 for sample in samples)
+END
+}
+
+expect_exit 0 "$PROGRAM" --mix Adit Upstream --ions "$example/ions.csv" "$example/samples.csv" -o figure.svg
+expect_samples figure.svg 19
+expect_text figure.svg '>41.2%<'
+
+# XML forbids control characters, even escaped ones.
+{ cat "$example/samples.csv"; printf '"<A\001&""é\n]]>",2026-01-01,1,1,1,1,1,1,1,1\n'; } > odd.csv
+expect_exit 0 "$PROGRAM" odd.csv --ions "$example/ions.csv" --title '</title>&nbsp;'
+expect_samples out 20
+
+# Three sites, sampled daily for 30 years, in reverse order.
+awk 'BEGIN {
+  print "site,date,Ca,Mg,Na,K,Fe,HCO3,SO4,Cl"
+  for (n = 10079; n >= 0; n--) {
+    date = sprintf("%d-%02d-%02d", 1990 + int(n / 336), int(n / 28) % 12 + 1, n % 28 + 1)
+    print "Adit," date ",110,115,25,8,117,1,940,21"
+    print "Upstream," date ",34,5,10,2,0,120,10,14"
+    print "Weir," date ",53,32.5,13.75,3.5,29.25,90.25,242.5,15.75"
+  }
+}' > large.csv
+expect_exit 0 "$PROGRAM" large.csv --ions "$example/ions.csv" --mix Adit Upstream -o large.svg
+expect_samples large.svg 30240
+[ "$(grep -c '>25.0%<' large.svg)" = 10080 ]
 
 expect_exit 2 "$PROGRAM" missing --ions "$example/ions.csv"
 expect_text err 'no such file or folder'
