@@ -25,3 +25,23 @@
    that share comes close to the sample.
 6. A site's samples are linked in date order, and never to another site's.
 7. No sample goes missing: each one is listed, with the reason for any mark or share that it lacks.
+
+## Other rules that a user would notice
+
+- Names of sites, ions and columns match whatever their case and the spaces around them. A site is
+  shown as it was first spelled.
+- A samples column that isn't in the ion table, such as pH, is left out, with a note on standard
+  error. An ion with no column is an error.
+- A cell that isn't a number, is negative, or takes a sample past 1,000 equivalents per litre stops
+  the run, with its line. So does a file with no samples.
+- A sample with no positive ions, or no negative ones, is incomplete.
+- A mark's number is the sample's place among its site's dates, counting incomplete ones. Samples
+  from one day keep the file's order.
+- Links pass through flagged samples, and over incomplete ones.
+- An imbalance or a misfit that's exactly at its limit passes. Both are shown rounded away from 0.
+- A share that's outside 0 to 1 by any amount isn't reported, and is never moved into range.
+- If two of a source's samples are equally near, the earlier date wins, and then the file's order.
+- The sources' own samples get no share. A source with no balanced sample is an error.
+- The legend has room for 12 sites, and the table lists them all. Marks repeat after 40 sites.
+- A name that's too long for its place is cut short, and shown in full as a tooltip.
+- `--out` refuses to replace an input, and saves the whole figure or nothing.
