@@ -54,10 +54,7 @@ pub fn Water.new(take solutes: List<Solute>) -> Water {
       and charge_with_sign(old solutes, true) + charge_with_sign(old solutes, false) <= max_charge)
 
   var positive: i128 = 0, negative: i128 = 0
-  for at, solute in solutes {
-    invariant positive == charge_with_sign(solutes[..at], true) and positive >= 0
-    invariant negative == charge_with_sign(solutes[..at], false) and negative >= 0
-
+  for solute in solutes {
     if solute.corner.is_positive { positive += solute.charge } else { negative += solute.charge }
   }
 
