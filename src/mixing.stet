@@ -83,6 +83,12 @@ pub fn Mixing.estimate(self, sample: Sample) -> Estimate? {
     found.first.water.is_balanced(@tolerance) and found.second.water.is_balanced(@tolerance)
   }
 
+  claim if result is some(found) and sample.analysis is :complete(water) {
+    found.first == @first.nearest(sample.date)
+      and found.second == @second.nearest(sample.date)
+      and found.fit == blend.fit(water, found.first.water, found.second.water, @max_misfit)
+  }
+
   claim if result is some(found) and found.fit is :close(share, _) {
     sample.analysis is :complete(water)
       and is_close_blend(water, found.first.water, found.second.water, share, @max_misfit)

@@ -64,7 +64,11 @@ pub fn Water.new(take solutes: List<Solute>) -> Water {
   Water { solutes, positive: Int(positive), negative: Int(negative) }
 }
 
-pub fn Water.total(self) -> Charge { @positive + @negative }
+pub fn Water.total(self) -> Charge {
+  claim result == @solutes.sum(solute => solute.charge)
+
+  @positive + @negative
+}
 
 // The charge balance error, in percent. It's above 0 if there's more positive charge. It's rounded
 // away from 0, so that a flagged sample never seems to be just within the tolerance.
