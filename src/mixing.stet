@@ -9,31 +9,82 @@ import ./water { Percent, Water }
 pub data Reading { date: Date, water: Water }
 
 fn reading_of(sample: Sample, tolerance: Percent) -> Reading? {
+  claim (result is not none)
+    == (sample.analysis is :complete(water) and water.is_balanced(tolerance))
+  claim if result is some(reading) {
+    reading.date == sample.date and sample.analysis is :complete(water) and reading.water == water
+  }
+
   :complete(water) = sample.analysis else return none
   if water.is_balanced(tolerance) { Reading { date: sample.date, water } } else { none }
 }
 
-// One end of the mixture. Its readings are in date order, as its site's samples are.
+fn readings_of(site: Site, tolerance: Percent) -> List<Reading> {
+  claim result == site.samples.filter_map(sample => reading_of(sample, tolerance))
+  claim every later in 0..result.size {
+    every earlier in 0..later { result[earlier].date <= result[later].date }
+  }
+
+  site.samples.filter_map(sample => reading_of(sample, tolerance))
+}
+
+// One end of the mixture.
 pub type Source { pub readonly name: Text, pub readonly site: Size, readings: List<Reading> }
   claim @readings.size > 0
+  claim every later in 0..@readings.size {
+    every earlier in 0..later { @readings[earlier].date <= @readings[later].date }
+  }
 
 pub type BadSource = unknown_site(Text) | no_balanced_sample(Text) | same_site
 
+spec fn site_named(sites: [Site], name: Str) -> Int? {
+  sites.find_where(site => unicode.name_key(site.name) == unicode.name_key(name))
+}
+
+spec fn can_be_source(sites: [Site], name: Str, tolerance: Percent) -> Bool {
+  site_named(sites, name) is some(site) and any sample in sites[site].samples {
+    sample.analysis is :complete(water) and water.is_balanced(tolerance)
+  }
+}
+
+// The source is the named site, with all of its balanced samples in their order, and no others.
+spec fn Source.stands_for(self, sites: [Site], name: Str, tolerance: Percent) -> Bool {
+  site_named(sites, name) == @site
+    and @name == sites[@site].name
+    and @readings == sites[@site].samples.filter_map(sample => reading_of(sample, tolerance))
+}
+
 fn find_source(sites: [Site], name: Str, tolerance: Percent) -> Source {
+  claim succeeds == can_be_source(sites, name, tolerance)
+  claim if succeeds { result.stands_for(sites, name, tolerance) }
   claim if succeeds {
     every reading in result.readings { reading.water.is_balanced(tolerance) }
   }
 
   site = sites.find_where(site => unicode.name_key(site.name) == unicode.name_key(name))
     else fail BadSource.unknown_site(name)
-  readings = sites[site].samples.filter_map(sample => reading_of(sample, tolerance))
+  readings = readings_of(sites[site], tolerance)
+  prove site_named(sites, name) == site
   if readings.is_empty() { fail BadSource.no_balanced_sample(sites[site].name) }
   Source { name: sites[site].name, site, readings }
 }
 
-// The reading nearest in time. A tie goes to the earlier date, and then to the first in the file.
+spec fn days_apart(a: Date, b: Date) -> Int { time.days_between(a, b).abs() }
+
+// The reading nearest in time.
 fn Source.nearest(self, date: Date) -> Reading {
   claim any at in 0..@readings.size { result == @readings[at] }
+  claim every other in @readings {
+    days_apart(result.date, date) <= days_apart(other.date, date)
+  }
+
+  // A tie goes to the earlier date, and then to the first in the file.
+  claim every other in @readings {
+    if days_apart(other.date, date) == days_apart(result.date, date) { result.date <= other.date }
+  }
+
+  claim @readings.find_where(other => other.date == result.date) is some(at)
+    and result == @readings[at]
 
   next = @readings.partition_point(reading => reading.date < date)
   if next == 0 { return @readings[0] }
@@ -52,6 +103,7 @@ pub type Mixing {
   pub readonly tolerance: Percent,
   pub readonly max_misfit: Percent,
 }
+  claim @first.site != @second.site
   claim every reading in @first.readings { reading.water.is_balanced(@tolerance) }
   claim every reading in @second.readings { reading.water.is_balanced(@tolerance) }
 
@@ -61,8 +113,17 @@ pub fn Mixing.new(
   tolerance: Percent,
   max_misfit: Percent,
 ) -> Mixing {
+  claim succeeds
+    == (can_be_source(sites, names.0, tolerance)
+      and can_be_source(sites, names.1, tolerance)
+      and site_named(sites, names.0) != site_named(sites, names.1))
   claim if succeeds {
     result.tolerance == tolerance and result.max_misfit == max_misfit
+  }
+
+  claim if succeeds {
+    result.first.stands_for(sites, names.0, tolerance)
+      and result.second.stands_for(sites, names.1, tolerance)
   }
 
   first = find_source(sites, names.0, tolerance)

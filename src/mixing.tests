@@ -51,3 +51,15 @@ test "a source's reading is the nearest balanced one" (
 
   expect estimate_of(rows)?.first.water.positive == best.2 * 1_000_000
 }
+
+test "nearness is counted in days, across months, years and the whole calendar" {
+  (weir, earlier, later, nearest) = each(
+    ("2024-03-01", "2024-02-27", "2024-03-03", "2024-03-03"),  // 2024 has a February 29.
+    ("2026-03-01", "2026-02-27", "2026-03-03", "2026-02-27"),  // This one is a tie.
+    ("2026-01-01", "2025-12-31", "2026-01-03", "2025-12-31"),
+    ("9999-12-31", "0001-01-01", "0001-01-02", "0001-01-02"),
+  )
+  adit = "Adit,{later},0,9,0,0,9,0\nAdit,{earlier},0,8,0,0,8,0\n"
+  found = estimate_of("Weir,{weir},1,1,1,1,1,1\n{adit}{spring}") else panic("it's balanced")
+  expect found.first.date.text() == nearest
+}

@@ -11,11 +11,15 @@ pub type Analysis = complete(Water) | incomplete(reason: Text)
 pub data Sample { date: Date, analysis: Analysis }
 
 pub type Site { pub readonly name: Text, pub readonly samples: List<Sample> }
-  claim every at in 1..@samples.size { @samples[at - 1].date <= @samples[at].date }
+  claim every later in 0..@samples.size {
+    every earlier in 0..later { @samples[earlier].date <= @samples[later].date }
+  }
 
 // Puts the samples in date order. Those from one day keep the order that they came in.
 pub fn Site.new(take name: Text, samples: [Sample]) -> Site {
+  claim result.name == old name
   claim is_permutation(result.samples, samples)
+  claim keeps_ties(result.samples, samples, (a, b) => a.date < b.date)
 
   Site { name, samples: samples.sorted_by(sample => sample.date) }
 }
