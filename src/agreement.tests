@@ -1,0 +1,97 @@
+// Checks that the parts of a finished figure agree with the model, and with each other.
+import ./figure { Figure }
+import ./ions
+import ./model { Survey, random_survey }
+import ./readback { Symbol, are_at }
+import ./survey
+import ./water { Hundredths }
+
+fn svg_of(given: Survey) -> Text {
+  ion_table = ions.parse(given.ion_file())
+  found = survey.parse(given.sample_file(), ion_table)
+  tolerance = Hundredths.units(100 * given.tolerance)
+  Figure { title: "Test", ions: ion_table, survey: found, tolerance, mix: none }.svg()
+}
+
+test "each complete sample has three marks where the model puts them" (seed: u32) {
+  given = random_survey(seed)
+  svg = svg_of(given)
+  plotted = readback.plotted(svg)
+  var next = 0
+  for site in given.sites() {
+    for at, visit in given.history(site) {
+      if visit.blank is not none { continue }
+      sample = plotted[next]
+      next += 1
+      spots = given.spots(visit)
+      expect sample.tooltip == "{site}, {visit.date}"
+      expect are_at(sample.marks.map(mark => mark.at), spots)
+      expect are_at(sample.projection, [spots[0], spots[2], spots[1]])
+      for mark in sample.marks {
+        expect mark.number == "{at + 1}" and mark.is_flagged == given.is_flagged(visit)
+      }
+    }
+  }
+
+  expect next == plotted.size
+
+  // The only other marks are the table's, the legend's and the key's two.
+  expect svg.count("class='mark'") == 4 * plotted.size + min(given.sites().size, 12) + 2
+}
+
+test "the table lists every sample under its site, with its number and its flag" (seed: u32) {
+  given = random_survey(seed)
+  svg = svg_of(given)
+  rows = readback.rows(svg)
+  var next = 1
+  for site in given.sites() {
+    expect rows[next].cells == [site]
+    next += 1
+    for at, visit in given.history(site) {
+      expect rows[next].cells == given.cells(visit)
+      expect rows[next].marks.map(mark => (mark.number, mark.is_flagged))
+        == if visit.blank is none { [("{at + 1}", given.is_flagged(visit))] } else { [] }
+      next += 1
+    }
+  }
+
+  expect next == rows.size
+
+  // No row is hidden by the diagram or another row, or falls off the page.
+  heights = [950.0] + rows.map(row => row.y) + [readback.page_height(svg)]
+  for at in 1..heights.size { expect heights[at] - heights[at - 1] >= 24.0 }
+}
+
+test "a site has one symbol in the diagram, the legend and the table" (seed: u32) {
+  given = random_survey(seed)
+  svg = svg_of(given)
+  legend = readback.site_legend(svg)
+  expect legend.map(entry => entry.label) == given.sites().first_items(12)
+  expect legend.all(entry => not entry.mark.is_flagged)
+
+  var seen = Set<(Text, Symbol)>(), heading = ""
+  for entry in legend { seen.add((entry.label, entry.mark.symbol)) }
+  for sample in readback.plotted(svg) {
+    for mark in sample.marks { seen.add((Text(sample.tooltip.cut(',').0), mark.symbol)) }
+  }
+
+  for row in readback.rows(svg) {
+    if row.cells.size == 1 { heading = row.cells[0] }
+    for mark in row.marks { seen.add((heading, mark.symbol)) }
+  }
+
+  // No site has two symbols, and no symbol has two sites.
+  expect Set.of(seen.keys().map(pair => pair.0)).size == seen.size
+  expect Set.of(seen.keys().map(pair => pair.1)).size == seen.size
+}
+
+test "the random surveys have the awkward cases in them" {
+  surveys = List.filled_by(30, seed => random_survey(u32(seed)))
+  histories = surveys.flat_map(given => given.sites().map(site => given.history(site)))
+  expect surveys.any(given => given.sites().size > 12)
+  expect surveys.any(given => given.ions.size > 10)
+  expect surveys.any(given => given.visits.any(visit => given.is_flagged(visit)))
+  expect histories.any(visits => visits.all(visit => visit.blank is not none))
+  expect histories.any(visits => visits.size > 2 and visits[1].blank is not none)
+  expect histories.any(visits => visits.size > 1 and visits[0].date == visits[1].date)
+}

@@ -1,0 +1,155 @@
+// Random surveys, and what README.md says of them, worked out with none of the program's code.
+import random { Rng }
+import time { Date }
+import ./readback { Spot }
+
+// The corners are Ca, Mg, Na, HCO3, SO4 and Cl, from 0 to 5. `placed` is the ion table's column.
+pub data Ion { name: Text, mass: F64, charge: Int, corner: Int, placed: Text = "" }
+
+// Every survey has the first six.
+const known_ions: List<Ion> = [
+  Ion { name: "Ca", mass: 40.078, charge: 2, corner: 0 },
+  Ion { name: "Mg", mass: 24.305, charge: 2, corner: 1 },
+  Ion { name: "Na", mass: 22.99, charge: 1, corner: 2 },
+  Ion { name: "HCO3", mass: 61.017, charge: -1, corner: 3 },
+  Ion { name: "SO4", mass: 96.06, charge: -2, corner: 4 },
+  Ion { name: "Cl", mass: 35.453, charge: -1, corner: 5 },
+  Ion { name: "Sr", mass: 87.62, charge: 2, corner: 0, placed: "Ca" },
+  Ion { name: "Fe", mass: 55.845, charge: 2, corner: 1 },
+  Ion { name: "Al", mass: 26.982, charge: 3, corner: 1 },
+  Ion { name: "K", mass: 39.098, charge: 1, corner: 2 },
+  Ion { name: "CO3", mass: 60.009, charge: -2, corner: 3 },
+  Ion { name: "HSO4", mass: 97.071, charge: -1, corner: 4 },
+  Ion { name: "NO3", mass: 62.004, charge: -1, corner: 5 },
+]
+
+// A row of the samples file. Each ion's level is in µeq/L, and `blank` is one that's not measured.
+pub data Visit { site: Text, date: Date, levels: List<Int>, blank: Int? }
+
+pub data Survey { ions: List<Ion>, visits: List<Visit>, tolerance: Int }
+
+// A water whose charges are equal, and which has none at all of some ions.
+fn random_water(edit rng: Rng, ions: [Ion]) -> List<Int> {
+  var levels = List.filled(ions.size, 0)
+  for _ in 0..5 {
+    salt = 100 + rng.below(5000)
+    for sign in [1, -1] {
+      choices = List.filled_by(ions.size, i => i).filter(i => ions[i].charge.sign() == sign)
+      levels[choices[rng.below(choices.size)]] += salt
+    }
+  }
+
+  levels
+}
+
+// The rows are in no order, and a site is often sampled twice in a day, or once, or never fully.
+pub fn random_survey(seed: u32) -> Survey {
+  var rng = random.new(seed), ions = List<Ion>(), visits = List<Visit>()
+  for at, ion in known_ions {
+    if at < 6 or rng.below(2) == 0 { ions.push(ion) }
+  }
+
+  rng.shuffle(edit ions)
+  site_count = if rng.below(4) == 0 { 20 } else { 4 }
+  for _ in 0..1 + rng.below(20 + site_count) {
+    var levels = random_water(edit rng, ions)
+    if rng.below(2) == 0 { levels[rng.below(ions.size)] += rng.below(4000) }
+    visits.push(Visit {
+      site: "Site {rng.below(site_count)}",
+      date: Date { year: 2027, month: 12, day: 1 }.plus_days(13 * rng.below(9))
+        else panic("it's near"),
+      levels,
+      blank: if rng.below(6) == 0 { rng.below(ions.size) } else { none },
+    })
+  }
+
+  Survey { ions, visits, tolerance: 2 + rng.below(6) }
+}
+
+pub fn Survey.ion_file(self) -> Text {
+  "ion,mass,charge,corner\n"
+    + @ions.map(ion => "{ion.name},{ion.mass},{ion.charge},{ion.placed}\n").join("")
+}
+
+// Its columns are in the opposite order to the ion table's rows.
+pub fn Survey.sample_file(self) -> Text {
+  var text = "date,{@ions.reversed().map(ion => ion.name).join(",")},site\n"
+  for visit in @visits {
+    text.add(visit.date.text())
+    for at, ion in reverse @ions {
+      milligrams = F64(visit.levels[at]) / 1000.0 * ion.mass / F64(ion.charge.abs())
+      text.add(if visit.blank == at { "," } else { ",{milligrams}" })
+    }
+
+    text.add(",{visit.site}\n")
+  }
+
+  text
+}
+
+pub fn Survey.sites(self) -> List<Text> { Set.of(@visits.map(visit => visit.site)).keys() }
+
+pub fn Survey.history(self, site: Str) -> List<Visit> {
+  @visits.filter(visit => visit.site == site).sorted_by(visit => visit.date)
+}
+
+// The charge in the corners from `first` to `last`.
+fn Survey.charge(self, visit: Visit, first: Int, last: Int) -> Int {
+  var sum = 0
+  for at, ion in @ions {
+    if first <= ion.corner <= last { sum += visit.levels[at] }
+  }
+
+  sum
+}
+
+pub fn Survey.is_flagged(self, visit: Visit) -> Bool {
+  (positive, negative) = (@charge(visit, 0, 2), @charge(visit, 3, 5))
+  100 * (positive - negative).abs() > @tolerance * (positive + negative)
+}
+
+// The corner's part of its triangle's charge, from 0 to 1.
+pub fn Survey.part(self, visit: Visit, corner: Int) -> F64 {
+  first = corner / 3 * 3
+  F64(@charge(visit, corner, corner)) / F64(@charge(visit, first, first + 2))
+}
+
+// A weighted mean of the corners of the triangle that begins with corner `first`, at `x`.
+fn Survey.triangle_spot(self, visit: Visit, first: Int, x: F64) -> Spot {
+  (top, right) = (@part(visit, first + 1), @part(visit, first + 2))
+  Spot { x: x + 210.0 * top + 420.0 * right, y: 900.0 - 210.0 * 3.0.sqrt() * top }
+}
+
+// The diamond's mark is where lines at 60 degrees through the other two cross.
+pub fn Survey.spots(self, visit: Visit) -> List<Spot> {
+  slope = 3.0.sqrt()
+  (left, right) = (@triangle_spot(visit, 0, 88.0), @triangle_spot(visit, 3, 592.0))
+  x = (left.x + right.x) / 2.0 + (left.y - right.y) / (2.0 * slope)
+  [left, right, Spot { x, y: left.y - slope * (x - left.x) }]
+}
+
+fn fixed(units: Int, places: Int) -> Text {
+  "{units / 10.pow(places)}.{(units % 10.pow(places)).zero_pad(places)}"
+}
+
+// The sample's row of the table, apart from any mixing estimate.
+pub fn Survey.cells(self, visit: Visit) -> List<Text> {
+  if visit.blank is some(ion) {
+    return [visit.date.text(), "Incomplete, so not plotted: no value for {@ions[ion].name}"]
+  }
+
+  (positive, negative) = (@charge(visit, 0, 2), @charge(visit, 3, 5))
+  sign = if positive > negative { "+" } else if positive < negative { "-" } else { "" }
+  imbalance = (10_000 * (positive - negative).abs()).ceil_div(positive + negative)
+  var cells: List<Text> = [
+    visit.date.text(),
+    fixed(positive, 3),
+    fixed(negative, 3),
+    "{sign}{fixed(imbalance, 2)}%",
+  ]
+  if @is_flagged(visit) {
+    cells.push("Flagged: its charges disagree by more than {@tolerance}%")
+  }
+
+  cells
+}
