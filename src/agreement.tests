@@ -85,6 +85,43 @@ test "a site has one symbol in the diagram, the legend and the table" (seed: u32
   expect Set.of(seen.keys().map(pair => pair.1)).size == seen.size
 }
 
+test "each site's own marks are linked by date, in its own colour" (seed: u32) {
+  given = random_survey(seed)
+  svg = svg_of(given)
+  (tracks, plotted) = (readback.tracks(svg), readback.plotted(svg))
+  var next = 0
+  for site in given.sites() {
+    visits = given.history(site).filter(visit => visit.blank is none)
+    if visits.size < 2 { continue }
+    own = plotted.filter(sample => sample.tooltip.starts_with("{site},"))
+    for panel in 0..3 {
+      expect are_at(tracks[next].stops, visits.map(visit => given.spots(visit)[panel]))
+      expect tracks[next].colour == own[0].marks[panel].symbol.colour
+      next += 1
+    }
+  }
+
+  expect next == tracks.size
+}
+
+test "a link has an arrow to the later sample, unless the marks would hide it" (seed: u32) {
+  for track in readback.tracks(svg_of(random_survey(seed))) {
+    var next = 0
+    for at in 1..track.stops.size {
+      (from, to) = (track.stops[at - 1], track.stops[at])
+      has_arrow = track.arrows.get(next) is some(arrow)
+        and arrow.at.distance_to(from.halfway_to(to)) < 0.02
+        and arrow.points_to(to)
+      if has_arrow { next += 1 }
+
+      // The limit is 30 pixels, and the stops that were read back are rounded.
+      expect if has_arrow { from.distance_to(to) > 29.98 } else { from.distance_to(to) < 30.02 }
+    }
+
+    expect next == track.arrows.size
+  }
+}
+
 test "the random surveys have the awkward cases in them" {
   surveys = List.filled_by(30, seed => random_survey(u32(seed)))
   histories = surveys.flat_map(given => given.sites().map(site => given.history(site)))

@@ -8,6 +8,12 @@ pub fn Spot.is_at(self, other: Spot) -> Bool {
   (@x - other.x).abs() < 0.01 and (@y - other.y).abs() < 0.01
 }
 
+pub fn Spot.distance_to(self, other: Spot) -> F64 { (@x - other.x).hypot(@y - other.y) }
+
+pub fn Spot.halfway_to(self, other: Spot) -> Spot {
+  Spot { x: (@x + other.x) / 2.0, y: (@y + other.y) / 2.0 }
+}
+
 pub fn are_at(spots: [Spot], expected: [Spot]) -> Bool {
   spots.size == expected.size
     and List.filled_by(spots.size, i => spots[i].is_at(expected[i])).all(is_there => is_there)
@@ -32,6 +38,8 @@ fn first_between(text: Str, start: Str, end: Str) -> Text {
 fn attribute(element: Str, name: Str) -> Text { first_between(element, " {name}='", "'") }
 
 fn place(element: Str) -> Spot { spots(first_between(element, "translate(", ")"))[0] }
+
+fn angle(element: Str) -> F64 { number(first_between(element, "rotate(", ")")) }
 
 // What's written in the first <text> element.
 fn words(element: Str) -> Text {
@@ -80,6 +88,35 @@ fn legend_entries(legend: Str) -> List<LegendEntry> {
 
 pub fn site_legend(svg: Str) -> List<LegendEntry> {
   legend_entries(first_between(svg, ">Sites</text>", ">Key</text>"))
+}
+
+// `angle` is in degrees, clockwise from the right.
+pub data Arrow { at: Spot, angle: F64 }
+
+// Whether it's within a degree of pointing there.
+pub fn Arrow.points_to(self, target: Spot) -> Bool {
+  turn = (target.y - @at.y).atan2(target.x - @at.x) - @angle.to_radians()
+  turn.cos() > 1.0.to_radians().cos()
+}
+
+pub data Track { colour: Text, stops: List<Spot>, arrows: List<Arrow> }
+
+// The links on the diagram, without the key's, which is above it and to its right.
+pub fn tracks(svg: Str) -> List<Track> {
+  all = between(svg, "<g class='track'", "</g>").map(track => {
+    expect attribute(track, "fill") == attribute(track, "stroke")  // The arrows match the line.
+
+    // Unturned, they point right.
+    expect between(track, "<path d='", "L").all(tip => tip == "M5,0")
+    Track {
+      colour: attribute(track, "stroke"),
+      stops: spots(attribute(track, "points")),
+      arrows: between(track, "<path", ">")
+        .map(arrow => Arrow { at: place(arrow), angle: angle(arrow) }),
+    }
+  })
+
+  all.filter(track => track.stops[0].x < 770.0 or track.stops[0].y > 300.0)
 }
 
 // A row of the table. Its cells leave out the mark's number.
