@@ -1,17 +1,27 @@
 // Checks that the parts of a finished figure agree with the model, and with each other.
 import ./figure { Figure }
 import ./ions
-import ./model { Survey, random_survey }
-import ./readback { Symbol, are_at }
+import ./mixing { Mixing }
+import ./model { Survey, Visit, random_survey, sources }
+import ./readback { Spot, Symbol, are_at, number }
 import ./survey
-import ./water { Hundredths }
+import ./water { Hundredths, Percent }
 
-fn svg_of(given: Survey) -> Text {
+fn percent(amount: Int) -> Percent { Hundredths.units(100 * amount) }
+
+fn figure_of(given: Survey, is_mixed: Bool) -> Text {
   ion_table = ions.parse(given.ion_file())
   found = survey.parse(given.sample_file(), ion_table)
-  tolerance = Hundredths.units(100 * given.tolerance)
-  Figure { title: "Test", ions: ion_table, survey: found, tolerance, mix: none }.svg()
+  tolerance = percent(given.tolerance)
+  var mix: Mixing? = none
+  if is_mixed {
+    mix = Mixing(found.sites, (sources[0], sources[1]), tolerance, percent(given.max_misfit))
+  }
+
+  Figure { title: "Test", ions: ion_table, survey: found, tolerance, mix }.svg()
 }
+
+fn svg_of(given: Survey) -> Text { figure_of(given, is_mixed: given.can_mix()) }
 
 test "each complete sample has three marks where the model puts them" (seed: u32) {
   given = random_survey(seed)
@@ -41,7 +51,7 @@ test "each complete sample has three marks where the model puts them" (seed: u32
 
 test "the table lists every sample under its site, with its number and its flag" (seed: u32) {
   given = random_survey(seed)
-  svg = svg_of(given)
+  svg = figure_of(given, is_mixed: false)
   rows = readback.rows(svg)
   var next = 1
   for site in given.sites() {
@@ -76,7 +86,7 @@ test "a site has one symbol in the diagram, the legend and the table" (seed: u32
   }
 
   for row in readback.rows(svg) {
-    if row.cells.size == 1 { heading = row.cells[0] }
+    if row.cells.size == 1 { heading = row.cells[0].trim_suffix(" (source)") }
     for mark in row.marks { seen.add((heading, mark.symbol)) }
   }
 
@@ -122,8 +132,72 @@ test "a link has an arrow to the later sample, unless the marks would hide it" (
   }
 }
 
+test "each share is the model's, and its bar shows the same" (seed: u32) {
+  given = random_survey(seed)
+  if not given.can_mix() {
+    expect figure_of(given, is_mixed: true) fails :unknown_site(_) | :no_balanced_sample(_)
+    return
+  }
+
+  svg = svg_of(given)
+  rows = readback.rows(svg)
+  first_source = readback.plotted(svg).filter(sample => sample.tooltip.starts_with("Site 0,"))
+  expect rows[0].cells[4] == "Share of the water from Site 0"
+  var next = 1
+  for site in given.sites() {
+    expect rows[next].cells == [if sources.has(site) { "{site} (source)" } else { site }]
+    next += 1
+    for visit in given.history(site) {
+      row = rows[next]
+      next += 1
+      estimate = given.estimate(visit) else {
+        expect row.cells == given.cells(visit) and row.bar is none
+        continue
+      }
+
+      expect row.cells == given.cells(visit) + [row.cells[4]] + estimate.last_cells()
+      match estimate.verdict {
+        :withheld(reason) => expect row.cells[4] == "No share: {reason}" and row.bar is none
+        :share(share) => {
+          expect (number(row.cells[4]) - share).abs() < 0.0501  // It's shown to 0.1% or better.
+          expect row.bar is some(bar)
+            and (100.0 * bar.filled - share).abs() < 0.003
+            and bar.colour == first_source[0].marks[0].symbol.colour
+        }
+      }
+
+      // A poor fit has a cell in every column, and each is under its heading.
+      if estimate.verdict == :withheld("the fit is poor") { expect row.columns == rows[0].columns }
+    }
+  }
+
+  expect next == rows.size
+}
+
+test "a mixing line joins each pair of source samples that an estimate used" (seed: u32) {
+  given = random_survey(seed)
+  if not given.can_mix() {
+    expect not svg_of(given).contains("class='mixing'")
+    return
+  }
+
+  visits = given.sites().flat_map(site => given.history(site))
+  var pairs = List<(Visit, Visit)>(), ends = List<Spot>()
+  for estimate in visits.filter_map(visit => given.estimate(visit)) {
+    pairs.push_unique((estimate.first, estimate.second))
+  }
+
+  for (first, second) in pairs {
+    for panel in 0..3 {
+      ends += [given.spots(first)[panel], given.spots(second)[panel]]
+    }
+  }
+
+  expect are_at(readback.mixing_lines(svg_of(given)), ends)
+}
+
 test "the random surveys have the awkward cases in them" {
-  surveys = List.filled_by(30, seed => random_survey(u32(seed)))
+  surveys = List.filled_by(100, seed => random_survey(u32(seed)))
   histories = surveys.flat_map(given => given.sites().map(site => given.history(site)))
   expect surveys.any(given => given.sites().size > 12)
   expect surveys.any(given => given.ions.size > 10)
@@ -131,4 +205,10 @@ test "the random surveys have the awkward cases in them" {
   expect histories.any(visits => visits.all(visit => visit.blank is not none))
   expect histories.any(visits => visits.size > 2 and visits[1].blank is not none)
   expect histories.any(visits => visits.size > 1 and visits[0].date == visits[1].date)
+
+  mixed = surveys.filter(given => given.can_mix())
+  estimates = mixed.flat_map(given => given.visits.filter_map(visit => given.estimate(visit)))
+  reasons = estimates.map(found => if found.verdict is :withheld(reason) { reason } else { "" })
+  expect Set.of(reasons).size == 5  // A share, and each of the four reasons for none.
+  expect mixed.size > 30
 }

@@ -26,7 +26,9 @@ const known_ions: List<Ion> = [
 // A row of the samples file. Each ion's level is in µeq/L, and `blank` is one that's not measured.
 pub data Visit { site: Text, date: Date, levels: List<Int>, blank: Int? }
 
-pub data Survey { ions: List<Ion>, visits: List<Visit>, tolerance: Int }
+pub data Survey { ions: List<Ion>, visits: List<Visit>, tolerance: Int, max_misfit: Int }
+
+pub const sources: [Str; 2] = ["Site 0", "Site 1"]
 
 // A water whose charges are equal, and which has none at all of some ions.
 fn random_water(edit rng: Rng, ions: [Ion]) -> List<Int> {
@@ -51,11 +53,17 @@ pub fn random_survey(seed: u32) -> Survey {
 
   rng.shuffle(edit ions)
   site_count = if rng.below(4) == 0 { 20 } else { 4 }
+  seep = random_water(edit rng, ions)
+  spring = if rng.below(8) == 0 { seep } else { random_water(edit rng, ions) }
   for _ in 0..1 + rng.below(20 + site_count) {
-    var levels = random_water(edit rng, ions)
+    // Most are blends. The sources are usually at or near the two ends.
+    site = rng.below(site_count)
+    tenths = if site < 2 and rng.below(5) > 0 { 9 * (1 - site) + rng.below(2) } else { rng.below(11) }
+    var levels = List.filled_by(ions.size, i => (tenths * seep[i] + (10 - tenths) * spring[i]) / 10)
+    if rng.below(4) == 0 { levels = random_water(edit rng, ions) }
     if rng.below(2) == 0 { levels[rng.below(ions.size)] += rng.below(4000) }
     visits.push(Visit {
-      site: "Site {rng.below(site_count)}",
+      site: "Site {site}",
       date: Date { year: 2027, month: 12, day: 1 }.plus_days(13 * rng.below(9))
         else panic("it's near"),
       levels,
@@ -63,7 +71,7 @@ pub fn random_survey(seed: u32) -> Survey {
     })
   }
 
-  Survey { ions, visits, tolerance: 2 + rng.below(6) }
+  Survey { ions, visits, tolerance: 2 + rng.below(6), max_misfit: 8 + rng.below(9) }
 }
 
 pub fn Survey.ion_file(self) -> Text {
@@ -152,4 +160,57 @@ pub fn Survey.cells(self, visit: Visit) -> List<Text> {
   }
 
   cells
+}
+
+pub fn Survey.is_balanced(self, visit: Visit) -> Bool { visit.blank is none and not @is_flagged(visit) }
+
+pub fn Survey.can_mix(self) -> Bool {
+  sources.all(site => @history(site).any(visit => @is_balanced(visit)))
+}
+
+// The sample that stands for a source on this date. `min_by` returns the first of those that tie.
+fn Survey.stand_in(self, site: Str, date: Date) -> Visit {
+  usable = @visits.filter(visit => visit.site == site and @is_balanced(visit))
+  usable.min_by(visit => (time.days_between(visit.date, date).abs(), visit.date))
+    else panic("the survey can be mixed")
+}
+
+// The share is in percent, and the misfit in hundredths of a percent.
+pub type Verdict = share(F64) | withheld(reason: Text)
+pub data Estimate { verdict: Verdict, misfit: Int?, first: Visit, second: Visit }
+
+pub fn Survey.estimate(self, visit: Visit) -> Estimate? {
+  if sources.has(visit.site) or not @is_balanced(visit) { return none }
+  (first, second) = (@stand_in(sources[0], visit.date), @stand_in(sources[1], visit.date))
+  (verdict, misfit) = @fit(visit.levels, first.levels, second.levels)
+  Estimate { verdict, misfit, first, second }
+}
+
+fn differences(a: [Int], b: [Int]) -> List<Int> { List.filled_by(a.size, i => (a[i] - b[i]).abs()) }
+
+fn squared_distance(a: [Int], b: [Int]) -> Int { differences(a, b).sum(gap => gap * gap) }
+
+fn Survey.fit(self, sample: [Int], first: [Int], second: [Int]) -> (Verdict, Int?) {
+  if 20 * differences(first, second).sum() <= max(first.sum(), second.sum()) {
+    return (:withheld("the sources are too alike"), none)
+  }
+
+  // By the law of cosines, the nearest blend is this far along from the second source.
+  span = squared_distance(first, second)
+  along = span + squared_distance(sample, second) - squared_distance(sample, first)
+  if along < 0 { return (:withheld("it would be below 0%"), none) }
+  if along > 2 * span { return (:withheld("it would be above 100%"), none) }
+
+  millionths = (1_000_000 * along + span) / (2 * span)
+  blend = List.filled_by(sample.size, i => millionths * first[i] + (1_000_000 - millionths) * second[i])
+  error = differences(blend, sample.map(level => 1_000_000 * level)).sum()
+  misfit = error.ceil_div(100 * sample.sum())
+  if misfit > 100 * @max_misfit { return (:withheld("the fit is poor"), misfit) }
+  (:share(F64(millionths) / 10_000.0), misfit)
+}
+
+// The cells that follow the share, or the reason that there's none.
+pub fn Estimate.last_cells(self) -> List<Text> {
+  dates = "{@first.date} and {@second.date}"
+  if @misfit is some(misfit) { ["{fixed(misfit, 2)}%", dates] } else { [dates] }
 }

@@ -119,8 +119,21 @@ pub fn tracks(svg: Str) -> List<Track> {
   all.filter(track => track.stops[0].x < 770.0 or track.stops[0].y > 300.0)
 }
 
-// A row of the table. Its cells leave out the mark's number.
-pub data Row { y: F64, marks: List<Mark>, cells: List<Text> }
+// The ends of the lines along which the sources' blends lie, two for each.
+pub fn mixing_lines(svg: Str) -> List<Spot> { spots(first_between(svg, "class='mixing' d='", "'")) }
+
+// `filled` is the part of its length that's coloured, from 0 to 1.
+pub data Bar { filled: F64, colour: Text }
+
+fn bar(row: Str) -> Bar? {
+  [back, front] = between(row, "<rect", ">") else return none
+  expect attribute(back, "x") == attribute(front, "x")
+  filled = number(attribute(front, "width")) / number(attribute(back, "width"))
+  Bar { filled, colour: attribute(front, "fill") }
+}
+
+// A row of the table. Its cells leave out the mark's number, and `columns` has the x of each.
+pub data Row { y: F64, marks: List<Mark>, cells: List<Text>, columns: List<Text>, bar: Bar? }
 
 pub fn rows(svg: Str) -> List<Row> {
   between(svg, "<g class='row'", "\n").map(row => {
@@ -129,6 +142,8 @@ pub fn rows(svg: Str) -> List<Row> {
       y: place(row).y,
       marks: marks(row),
       cells: texts.map(text => first_between(text, ">", "<")),
+      columns: texts.map(text => attribute(text, "x")),
+      bar: bar(row),
     }
   })
 }
