@@ -196,6 +196,54 @@ test "a mixing line joins each pair of source samples that an estimate used" (se
   expect are_at(readback.mixing_lines(svg_of(given)), ends)
 }
 
+// Each axis's panel, and the corners that it counts.
+const expected_axes: List<(Int, List<Int>)> = [
+  (0, [0]),
+  (0, [1]),
+  (0, [2]),
+  (1, [3]),
+  (1, [4]),
+  (1, [5]),
+  (2, [4, 5]),
+  (2, [0, 1]),
+]
+
+test "reading a mark off an axis gives the share of the ions that it names" (seed: u32) {
+  given = random_survey(seed)
+  svg = svg_of(given)
+  (axes, plotted) = (readback.axes(svg), readback.plotted(svg))
+  visits = given.sites().flat_map(site => given.history(site)).filter(visit => visit.blank is none)
+  expect axes.size == expected_axes.size
+  for index, (panel, corners) in expected_axes {
+    counted = corners.flat_map(corner => given.ions.filter(ion => ion.corner == corner))
+    expect axes[index].title == counted.map(ion => ion.name).join(" + ")
+    for at, visit in visits {
+      share = 100.0 * corners.map(corner => given.part(visit, corner)).sum()
+      expect (axes[index].reading_at(plotted[at].marks[panel].at) - share).abs() < 0.05
+    }
+  }
+}
+
+fn is_on_edge(spot: Spot, outline: [Spot]) -> Bool {
+  List
+    .filled_by(outline.size, at => (outline[at], outline[(at + 1) % outline.size]))
+    .any(
+      ((from, to)) => spot.distance_to(from) + spot.distance_to(to) < from.distance_to(to) + 0.001
+    )
+}
+
+test "each grid line crosses its panel, and each axis's arrow points up its scale" {
+  svg = svg_of(random_survey(1))
+  panels = readback.panels(svg)
+  expect panels.map(outline => outline.size) == [3, 3, 4]
+  for index, axis in readback.axes(svg) {
+    outline = panels[expected_axes[index].0]
+    expect axis.lines.map(line => line.percent) == [20.0, 40.0, 60.0, 80.0]
+    expect axis.lines.all(line => is_on_edge(line.from, outline) and is_on_edge(line.to, outline))
+    expect axis.arrow.points_to(axis.lines[3].from)
+  }
+}
+
 test "the random surveys have the awkward cases in them" {
   surveys = List.filled_by(100, seed => random_survey(u32(seed)))
   histories = surveys.flat_map(given => given.sites().map(site => given.history(site)))

@@ -58,7 +58,12 @@ pub fn random_survey(seed: u32) -> Survey {
   for _ in 0..1 + rng.below(20 + site_count) {
     // Most are blends. The sources are usually at or near the two ends.
     site = rng.below(site_count)
-    tenths = if site < 2 and rng.below(5) > 0 { 9 * (1 - site) + rng.below(2) } else { rng.below(11) }
+    tenths = if site < 2 and rng.below(5) > 0 {
+      9 * (1 - site) + rng.below(2)
+    } else {
+      rng.below(11)
+    }
+
     var levels = List.filled_by(ions.size, i => (tenths * seep[i] + (10 - tenths) * spring[i]) / 10)
     if rng.below(4) == 0 { levels = random_water(edit rng, ions) }
     if rng.below(2) == 0 { levels[rng.below(ions.size)] += rng.below(4000) }
@@ -162,7 +167,9 @@ pub fn Survey.cells(self, visit: Visit) -> List<Text> {
   cells
 }
 
-pub fn Survey.is_balanced(self, visit: Visit) -> Bool { visit.blank is none and not @is_flagged(visit) }
+pub fn Survey.is_balanced(self, visit: Visit) -> Bool {
+  visit.blank is none and not @is_flagged(visit)
+}
 
 pub fn Survey.can_mix(self) -> Bool {
   sources.all(site => @history(site).any(visit => @is_balanced(visit)))
@@ -202,7 +209,8 @@ fn Survey.fit(self, sample: [Int], first: [Int], second: [Int]) -> (Verdict, Int
   if along > 2 * span { return (:withheld("it would be above 100%"), none) }
 
   millionths = (1_000_000 * along + span) / (2 * span)
-  blend = List.filled_by(sample.size, i => millionths * first[i] + (1_000_000 - millionths) * second[i])
+  blend =
+    List.filled_by(sample.size, i => millionths * first[i] + (1_000_000 - millionths) * second[i])
   error = differences(blend, sample.map(level => 1_000_000 * level)).sum()
   misfit = error.ceil_div(100 * sample.sum())
   if misfit > 100 * @max_misfit { return (:withheld("the fit is poor"), misfit) }

@@ -119,6 +119,53 @@ pub fn tracks(svg: Str) -> List<Track> {
   all.filter(track => track.stops[0].x < 770.0 or track.stops[0].y > 300.0)
 }
 
+pub fn panels(svg: Str) -> List<List<Spot>> {
+  between(svg, "class='panel' points='", "'").map(corners => spots(corners))
+}
+
+// A grid line, which starts at its axis, and the number that's written nearest to that end.
+pub data GridLine { from: Spot, to: Spot, percent: F64 }
+
+// The arrow is the one in the title.
+pub data Axis { title: Text, arrow: Arrow, lines: List<GridLine> }
+
+pub fn axes(svg: Str) -> List<Axis> {
+  between(svg, "<path class='grid'", "\n").map(axis => {
+    ends = spots(attribute(axis, "d"))
+    numbers = between(axis, "<text class='tick'", "/text>")
+    lines = ends.chunks(2).map(pair => {
+      nearest =
+        numbers.min_by(text => place(text).distance_to(pair[0])) else panic("it has numbers")
+      expect place(nearest).distance_to(pair[0]) < 20.0
+      GridLine { from: pair[0], to: pair[1], percent: number(first_between(nearest, ">", "<")) }
+    })
+
+    heading = first_between(axis, "<text class='axis'", "/text>")
+    title = first_between(heading, ">", "<")
+    expect title.starts_with("← ") != title.ends_with(" →")
+    expect angle(heading).abs() < 90.0  // It isn't upside down.
+    turn = if title.starts_with("← ") { 180.0 } else { 0.0 }
+    Axis {
+      title: title.trim_prefix("← ").trim_suffix(" →"),
+      arrow: Arrow { at: place(heading), angle: angle(heading) + turn },
+      lines,
+    }
+  })
+}
+
+// How far the spot is from the line, in pixels. The sign says on which side.
+pub fn Spot.offset_from(self, from: Spot, to: Spot) -> F64 {
+  ((@x - from.x) * (to.y - from.y) - (@y - from.y) * (to.x - from.x)) / from.distance_to(to)
+}
+
+// The percentage at a spot, going by the grid lines on each side of it or the nearest two.
+pub fn Axis.reading_at(self, spot: Spot) -> F64 {
+  by_distance = @lines.sorted_by(line => spot.offset_from(line.from, line.to).abs())
+  [near, far] = by_distance[..2] else panic("that's two")
+  (a, b) = (spot.offset_from(near.from, near.to), spot.offset_from(far.from, far.to))
+  near.percent + (far.percent - near.percent) * a / (a - b)
+}
+
 // The ends of the lines along which the sources' blends lie, two for each.
 pub fn mixing_lines(svg: Str) -> List<Spot> { spots(first_between(svg, "class='mixing' d='", "'")) }
 
