@@ -16,6 +16,20 @@ const style: Html = embed "style.html"
 pub data Figure { title: Text, ions: List<Ion>, survey: Survey, tolerance: Percent, mix: Mixing? }
 
 pub fn Figure.svg(self) -> Text {
+  // A sample that's drawn as flagged is also one that the estimates leave out.
+  proved require if @mix is some(mix) { mix.tolerance == @tolerance }
+
+  // Each part is drawn from the whole survey.
+  claim any plot.draw_tracks(sites) returned _ { sites == @survey.sites }
+  claim any legend.draw_sites(sites) returned _ { sites == @survey.sites }
+  claim any plot.draw_samples(sites, tolerance) returned _ {
+    sites == @survey.sites and tolerance == @tolerance
+  }
+
+  claim any listing.draw(sites, tolerance, mix, _) returned _ {
+    sites == @survey.sites and tolerance == @tolerance and mix == @mix
+  }
+
   (rows, bottom) = listing.draw(@survey.sites, @tolerance, @mix, canvas.base_line + 100)
   height = bottom + margin
   var mixing_lines: Html = ""

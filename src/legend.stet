@@ -11,6 +11,7 @@ const top = 130
 const spacing = 27
 const key_left = 790
 const room_for_sites = 12
+const name_columns = 28
 
 fn line_y(line: Int) -> Int { top + spacing * (line + 1) }
 
@@ -23,10 +24,21 @@ fn mark_entry(left: Int, line: Int, look: Look, label: Html) -> Html {
 }
 
 pub fn draw_sites(sites: [Site]) -> Html {
+  // Each line has one site's symbol beside that same site's name.
+  claim before mark_entry(_, line, look, label) {
+    line == mark_entry.calls.size
+      and look.site == line
+      and not look.is_flagged
+      and line < sites.size
+      and identical(label, canvas.fitted(sites[line].name, name_columns))
+  }
+
+  claim if succeeds { mark_entry.calls.size == min(sites.size, 12) }
+
   var entries = List<Html>()
   for index, site in sites.first_items(room_for_sites) {
     look = Look { site: index, number: 1, is_flagged: false }
-    entries.push(mark_entry(margin, index, look, canvas.fitted(site.name, 28)))
+    entries.push(mark_entry(margin, index, look, canvas.fitted(site.name, name_columns)))
   }
 
   if sites.size > room_for_sites {

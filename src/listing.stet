@@ -23,12 +23,56 @@ const bar_width = 190
 
 // Returns the table, and the y at which it ends.
 pub fn draw(sites: [Site], tolerance: Percent, mix: Mixing?, top: Int) -> (Html, Int) {
+  proved require if mix is some(sources) { sources.tolerance == tolerance }
+
+  // Each sample gets one row, below its site's name, with the site and number that its marks have.
+  claim before draw_row(sample, site, number, limit) {
+    site < sites.size
+      and sites[site].samples.get(number - 1) == sample
+      and limit == tolerance
+      and last draw_site_name(name, _) returned _
+      and name == sites[site].name
+  }
+
+  claim every index, site in sites {
+    every at in 0..site.samples.size { has_been_listed(index, at + 1) }
+  }
+
+  claim if succeeds { draw_row.calls.size == sites.sum(site => site.samples.size) }
+
+  // An estimate is that of the row it follows, which is never a flagged sample's or a source's.
+  claim before draw_estimate(estimate, _) {
+    mix is some(sources)
+      and last draw_row(sample, site, _, _) returned _
+      and sources.estimate(sample) == estimate
+      and sample.analysis is :complete(measured)
+      and measured.is_balanced(tolerance)
+      and site != sources.first.site
+      and site != sources.second.site
+  }
+
+  // And every other sample's row is followed by its estimate.
+  claim after draw_row(sample, site, _, _) returned _ {
+    if mix is some(sources)
+        and site != sources.first.site
+        and site != sources.second.site
+        and sources.estimate(sample) is some(estimate) {
+      any draw_estimate(drawn, _) returned _ { drawn == estimate }
+    }
+  }
+
   var rows: List<Html> = [draw_headings(mix)]
   for index, site in sites {
     rows.push(
       draw_site_name(site.name, is_source: mix is some(sources) and sources.is_source(index))
     )
     for at, sample in site.samples {
+      invariant every i, done in sites[..index] {
+        every j in 0..done.samples.size { has_been_listed(i, j + 1) }
+      }
+
+      invariant every j in 0..at { has_been_listed(index, j + 1) }
+
       var row = draw_row(sample, index, at + 1, tolerance)
       if mix is some(sources)
           and not sources.is_source(index)
@@ -46,6 +90,12 @@ pub fn draw(sites: [Site], tolerance: Percent, mix: Mixing?, top: Int) -> (Html,
   }
 
   (Html.join(placed), top + rows.size * row_height)
+}
+
+spec fn has_been_listed(site: Int, number: Int) -> Bool {
+  any draw_row(_, drawn_site, drawn_number, _) returned _ {
+    drawn_site == site and drawn_number == number
+  }
 }
 
 fn text_cell(x: Int, content: Html) -> Html { "<text x='{x}' y='4'>{content}</text>" }
@@ -75,6 +125,17 @@ fn draw_site_name(name: Str, is_source: Bool) -> Html {
 }
 
 fn draw_row(sample: Sample, site: Size, number: Int, tolerance: Percent) -> Html {
+  // Its mark matches the diagram's, and it has a warning if it's incomplete or flagged.
+  claim before symbols.draw_mark(look, _) {
+    sample.analysis is :complete(measured)
+      and look == piper.Look { site, number, is_flagged: not measured.is_balanced(tolerance) }
+  }
+
+  claim if succeeds {
+    (warning called)
+      == not (sample.analysis is :complete(measured) and measured.is_balanced(tolerance))
+  }
+
   var cells = List<Html>()
   if piper.marks(sample, site, number, tolerance).first() is some(mark) {
     cells.push(symbols.draw_mark(mark.look, Pixel(margin + 16, 0)))
@@ -110,6 +171,10 @@ fn draw_charges(measured: Water) -> Html {
 fn milliequivalents(charge: Charge) -> Text { (F64(charge) / 1e6).to_fixed(3) }
 
 fn draw_estimate(estimate: Estimate, colour: Str) -> Html {
+  // A share is shown for a close fit and no other, and it's that fit's share.
+  claim before draw_share(shown, _) { estimate.fit is :close(share, _) and shown == share }
+  claim if succeeds { (draw_share called) == (estimate.fit is :close(_, _)) }
+
   verdict: Html = match estimate.fit {
     :close(share, _) => draw_share(share, colour)
     :poor(_) => no_share("the fit is poor")
