@@ -64,16 +64,16 @@ fn read_analysis(rows: Sheet, ions: [Ion], columns: [Int]) -> Analysis {
     }
   }
 
-  if not unmeasured.is_empty() { return :incomplete("no value for {unmeasured.join(", ")}") }
-  complete = Water(solutes) catch problem {
-    return match problem {
+  // This comes first, so that a blank can't hide an impossible total of the other ions.
+  analysis = Analysis.complete(Water(solutes)) catch problem {
+    match problem {
       :no_positive_charge => :incomplete("no positive ions")
       :no_negative_charge => :incomplete("no negative ions")
       :too_concentrated => fail rows.mistake("the ions add up to more than any water can hold")
     }
   }
 
-  :complete(complete)
+  if unmeasured.is_empty() { analysis } else { :incomplete("no value for {unmeasured.join(", ")}") }
 }
 
 // A laboratory writes <0.05 for an ion that it looked for and couldn't detect. That counts as 0.

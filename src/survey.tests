@@ -71,3 +71,17 @@ test "other mistakes say what's wrong" {
     message: "there's no column named 'SO4'",
   }
 }
+
+test "a sample that's too concentrated is refused, even if it's incomplete" {
+  expect analysis_of("9e5,,0,9e5,0,0") fails Mistake {
+    line: 2,
+    message: "the ions add up to more than any water can hold",
+  }
+
+  expect analysis_of("5e5,,0,5e5,0,0") == :incomplete("no value for Mg")
+}
+
+test "a blank is named even if it leaves the sample with no charge of one sign" {
+  expect analysis_of(",0,0,1,1,1") == :incomplete("no value for Ca")
+  expect analysis_of(",,,,,") == :incomplete("no value for Ca, Mg, Na, HCO3, SO4, Cl")
+}
