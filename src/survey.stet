@@ -31,11 +31,20 @@ pub data Survey {
 
 // Reads a CSV file with the columns site and date, and a concentration in mg/L for each ion.
 pub fn parse(text: Str, ions: [Ion]) -> Survey {
+  // There's a sample for each row. The last call of `next_row` is the one that finds the end.
+  claim if succeeds {
+    result.sites.sum(site => site.samples.size) == Sheet.next_row.calls.size - 1
+  }
+
+  claim if succeeds { last Sheet.next_row returned false }
+
   var rows = sheet.open(text), by_site = Map<Text, (Text, List<Sample>)>()
   site_column = rows.column("site")
   date_column = rows.column("date")
   ion_columns = ions.map(ion => rows.column(ion.name))
   while rows.next_row() {
+    invariant by_site.values().sum(group => group.1.size) == Sheet.next_row.calls.size
+
     name = rows.cell(site_column)
     if name.is_empty() { fail rows.mistake("the sample has no site") }
     date = Date.parse(rows.cell(date_column))
@@ -54,9 +63,29 @@ pub fn parse(text: Str, ions: [Ion]) -> Survey {
   Survey { sites: by_site.map((_, (name, samples)) => Site(name, samples)), unused_columns }
 }
 
+spec fn is_read_from(solute: Solute, rows: Sheet, ion: Ion, column: Int) -> Bool {
+  not rows.cell(column).is_empty()
+    and solute.corner == ion.corner
+    and read_charge(rows, ion, column) returns charge
+    and solute.charge == charge
+}
+
 fn read_analysis(rows: Sheet, ions: [Ion], columns: [Int]) -> Analysis {
+  require columns.size == ions.size
+
+  // A blank is never taken for 0, and each ion's charge goes to that ion's own corner.
+  claim if succeeds and result is :complete(measured) {
+    measured.solutes.size == ions.size
+      and every at, ion in ions { is_read_from(measured.solutes[at], rows, ion, columns[at]) }
+  }
+
   var solutes = List<Solute>(), unmeasured = List<Text>()
   for at, ion in ions {
+    invariant solutes.size + unmeasured.size == at
+    invariant if unmeasured.is_empty() {
+      every done in 0..at { is_read_from(solutes[done], rows, ions[done], columns[done]) }
+    }
+
     if rows.cell(columns[at]).is_empty() {
       unmeasured.push(ion.name)
     } else {
