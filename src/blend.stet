@@ -70,6 +70,13 @@ pub fn fit(sample: Water, first: Water, second: Water, max_misfit: Percent) -> F
     0 <= toward <= span and 2 * (share * span - toward * whole).abs() <= span
   }
 
+  // The misfit that goes with a share is that share's, and no misfit contradicts its verdict.
+  claim if result is :close(share, misfit) {
+    misfit <= max_misfit and misfit == misfit_of(sample, first, second, share)
+  }
+
+  claim if result is :poor(misfit) { misfit > max_misfit }
+
   // A share is withheld only for the reason that's given.
   claim if result is :poor(_) {
     span > 0
