@@ -166,8 +166,11 @@ test "each share is the model's, and its bar shows the same" (seed: u32) {
         }
       }
 
-      // A poor fit has a cell in every column, and each is under its heading.
-      if estimate.verdict == :withheld("the fit is poor") { expect row.columns == rows[0].columns }
+      // Each cell is under its heading, but for a share, which is at the far end of its bar.
+      var columns = copy rows[0].columns
+      if row.bar is not none { columns[4] = "705" }
+      if estimate.misfit is none { columns.remove(5) }
+      expect row.columns == columns
     }
   }
 
@@ -194,6 +197,23 @@ test "a mixing line joins each pair of source samples that an estimate used" (se
   }
 
   expect are_at(readback.mixing_lines(svg_of(given)), ends)
+}
+
+test "the key gives the limits and the sources that the figure was made with" (seed: u32) {
+  given = random_survey(seed)
+  svg = svg_of(given)
+  key = readback.key(svg)
+  expect key.map(entry => (entry.label, entry.mark.number, entry.mark.is_flagged)) == [
+    ("A site's second sample", "2", false),
+    ("Flagged: imbalance over {given.tolerance}%", "2", true),
+  ]
+
+  // Its marks can't be taken for those of a site in the legend.
+  expect readback.site_legend(svg).all(entry => entry.mark.symbol != key[0].mark.symbol)
+
+  for line in [">Blends of Site 0<", ">and Site 1<", ">of at most {given.max_misfit}%<"] {
+    expect svg.contains(line) == given.can_mix()
+  }
 }
 
 // Each axis's panel, and the corners that it counts.
@@ -241,6 +261,11 @@ test "each grid line crosses its panel, and each axis's arrow points up its scal
     expect axis.lines.map(line => line.percent) == [20.0, 40.0, 60.0, 80.0]
     expect axis.lines.all(line => is_on_edge(line.from, outline) and is_on_edge(line.to, outline))
     expect axis.arrow.points_to(axis.lines[3].from)
+
+    // The title is on the other side of the axis from the panel.
+    (low, high) = (axis.lines[0], axis.lines[3])
+    expect axis.title_at.offset_from(low.from, high.from) * low.to.offset_from(low.from, high.from)
+      < 0.0
   }
 }
 

@@ -144,3 +144,15 @@ test "damaged input is drawn or refused, and never crashes" (
   expect svg.ends_with("</svg>\n")
   expect between(svg, "transform='", "'").all(transform => not transform.contains("NaN"))
 }
+
+// Without its rule, a flag's ring or a link would be a black patch over the marks.
+test "every class that the figure uses is in its style sheet" {
+  flagged = "Weir,2026-02-01,60,34,15,73,900,14\n"
+  rows = csv_row("Adit", adit) + csv_row("Spring", spring) + csv_row("Weir", spring) + flagged
+  svg = svg_of(real_ions, header + rows)
+  rules = between(svg, "<style>", "</style>").join("")
+  for name in between(svg, "class='", "'")
+      .flat_map(names => names.words().map(name => Text(name))) {
+    expect name is "row" | "sample" or rules.contains("  .{name} ")
+  }
+}

@@ -1,6 +1,6 @@
 // These tests run the real main on a simulated machine.
 import server/scenarios { CommandResult, check_all_or_nothing, run_command, write_file }
-import ./fixtures { header, table_rows, unit_ions }
+import ./fixtures { between, header, table_rows, unit_ions }
 
 const rows = """
   Adit,2026-01-10,8,10,2,0,19,1
@@ -43,6 +43,22 @@ test "--tolerance decides what's flagged" with scenarios {
     expect piper("--tolerance 8.33").stdout.count("class='flag'") == 5
     expect piper("--tolerance 8.34").stdout.count("class='flag'") == 1
     expect piper("--tolerance {each("-1", "101", "x")}").exit_code == 2
+  })
+}
+
+test "the limits are 5% and 10% unless they're set" with scenarios {
+  with_tool(() => {
+    svg = piper("--mix Adit Spring").stdout
+    expect svg.contains(">Flagged: imbalance over 5%<") and svg.contains(">of at most 10%<")
+  })
+}
+
+test "--title names the figure and heads it" with scenarios {
+  with_tool(() => {
+    (option, title) = each(("", "Piper diagram"), ("--title Carnon", "Carnon"))
+    svg = piper(option).stdout
+    expect between(svg, "<title>", "<")[0] == title
+    expect between(svg, "<text class='title'", "/text>")[0].ends_with(">{title}<")
   })
 }
 

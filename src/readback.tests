@@ -82,12 +82,19 @@ pub data LegendEntry { mark: Mark, label: Text }
 
 fn legend_entries(legend: Str) -> List<LegendEntry> {
   legend.lines().filter(line => line.contains("<g class='mark'")).map(line => {
-    LegendEntry { mark: marks(line)[0], label: words(first_between(line, "</g>", "\n")) }
+    (mark, label) = (marks(line)[0], first_between(line, "</g>", "\n"))
+    expect (number(attribute(label, "y")) - mark.at.y).abs() < 8.0  // They're side by side.
+    LegendEntry { mark, label: words(label) }
   })
 }
 
 pub fn site_legend(svg: Str) -> List<LegendEntry> {
   legend_entries(first_between(svg, ">Sites</text>", ">Key</text>"))
+}
+
+// The key's marks. An empty line ends it.
+pub fn key(svg: Str) -> List<LegendEntry> {
+  legend_entries(first_between(svg, ">Key</text>", "\n\n"))
 }
 
 // `angle` is in degrees, clockwise from the right.
@@ -126,8 +133,9 @@ pub fn panels(svg: Str) -> List<List<Spot>> {
 // A grid line, which starts at its axis, and the number that's written nearest to that end.
 pub data GridLine { from: Spot, to: Spot, percent: F64 }
 
-// The arrow is the one in the title.
-pub data Axis { title: Text, arrow: Arrow, lines: List<GridLine> }
+// The arrow is the one in the title. It's placed on the axis, and the title is moved off from
+// there.
+pub data Axis { title: Text, title_at: Spot, arrow: Arrow, lines: List<GridLine> }
 
 pub fn axes(svg: Str) -> List<Axis> {
   between(svg, "<path class='grid'", "\n").map(axis => {
@@ -145,9 +153,12 @@ pub fn axes(svg: Str) -> List<Axis> {
     expect title.starts_with("← ") != title.ends_with(" →")
     expect angle(heading).abs() < 90.0  // It isn't upside down.
     turn = if title.starts_with("← ") { 180.0 } else { 0.0 }
+    (origin, slant) = (place(heading), angle(heading).to_radians())
+    down = number(attribute(heading, "y"))
     Axis {
       title: title.trim_prefix("← ").trim_suffix(" →"),
-      arrow: Arrow { at: place(heading), angle: angle(heading) + turn },
+      title_at: Spot { x: origin.x - down * slant.sin(), y: origin.y + down * slant.cos() },
+      arrow: Arrow { at: origin, angle: angle(heading) + turn },
       lines,
     }
   })
