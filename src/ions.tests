@@ -17,7 +17,8 @@ test "an ion finds its corner by its name, or else by its charge" {
   expect corner_of(each("Ca2+", "ca++", "Calcium"), 2) == :calcium
   expect corner_of(each("Cadmium", "Fe", "Co3+"), each(2, 3)) == :magnesium
   expect corner_of(each("K", "H+", "NH4"), 1) == :sodium
-  expect corner_of(each("HCO3-", "CO3", "Alkalinity"), each(-1, -2)) == :bicarbonate
+  expect corner_of(each("HCO3-", "CO3", "Alkalinity", "Bicarbonate", "carbonate"), each(-1, -2))
+    == :bicarbonate
   expect corner_of("HSO4", -1) == :sulfate
   expect corner_of("PO4", -3) == :sulfate
   expect corner_of("NO3", -1) == :chloride

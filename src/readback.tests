@@ -51,7 +51,7 @@ pub data Symbol { shape: Text, colour: Text }
 
 pub data Mark { at: Spot, symbol: Symbol, number: Text, is_flagged: Bool }
 
-fn marks(svg: Str) -> List<Mark> {
+pub fn marks(svg: Str) -> List<Mark> {
   between(svg, "<g class='mark'", "</g>").map(mark => {
     path = first_between(mark, "<path", ">")
     (fill, stroke) = (attribute(path, "fill"), attribute(path, "stroke"))

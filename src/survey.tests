@@ -85,3 +85,23 @@ test "a blank is named even if it leaves the sample with no charge of one sign" 
   expect analysis_of(",0,0,1,1,1") == :incomplete("no value for Ca")
   expect analysis_of(",,,,,") == :incomplete("no value for Ca, Mg, Na, HCO3, SO4, Cl")
 }
+
+test "two columns for one ion are refused, however they're spelled" {
+  repeated = each("Ca", "ca", " CA ")
+  file = "site,date,Ca,Mg,Na,HCO3,SO4,Cl,{repeated}\nWeir,2026-01-01,1,1,1,1,1,1,9"
+  expect parse(file, ions.parse(unit_ions)) fails Mistake {
+    line: 1,
+    message: "two columns have the same name",
+  }
+}
+
+test "a row that can't be read stops the run, and is never skipped" {
+  row = each("1,1,1,1,1", "1,1,1,1,1,1,1", "1,1,1,1,1,\"1")
+  good = "Weir,2026-01-01,1,1,1,1,1,1"
+  expect survey_of("{good}\nWeir,2026-01-02,{row}\n{good}") fails Mistake { line: 3, .. }
+}
+
+test "the samples after an empty row are still read" {
+  good = "Weir,2026-01-01,1,1,1,1,1,1"
+  expect survey_of("{good}\n{each("", ",,,,,,,", " ,,,,,,, ")}\n{good}").sites[0].samples.size == 2
+}
