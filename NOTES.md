@@ -33,11 +33,13 @@
 - A samples column that isn't in the ion table, such as pH, is left out, with a note on standard
   error. An ion with no column is an error.
 - A cell that isn't a number, is negative, or takes a sample past 1,000 equivalents per litre stops
-  the run, with its line. So does a file with no samples.
+  the run, with its line, even if the sample is incomplete. So does a row with too few or too many
+  cells, a repeated column name, or a file with no samples. Rows of empty cells are skipped.
 - A sample with no positive ions, or no negative ones, is incomplete.
 - A mark's number is the sample's place among its site's dates, counting incomplete ones. Samples
   from one day keep the file's order.
 - Links pass through flagged samples, and over incomplete ones.
+- `--tolerance` and `--max-misfit` are from 0 to 100, with at most two decimal places.
 - An imbalance or a misfit that's exactly at its limit passes. Both are shown rounded away from 0.
 - A share that's outside 0 to 1 by any amount isn't reported, and is never moved into range.
 - If two of a source's samples are equally near, the earlier date wins, and then the file's order.

@@ -57,20 +57,46 @@ misfit rises. A close fit shows that a stream could be such a mixture, and not t
 
 ## What's proved, and what's tested
 
-Proved for every input, starting from each ion's charge rounded to a millionth of a meq/L:
+**Proved** for every input, starting from each ion's charge rounded to a millionth of a meq/L:
 
+- There are as many samples as the file has rows that aren't empty, and a sample with a blank is
+  never complete. Putting a site's samples in order loses none, and leaves them by date, with those
+  from one day in the order that they came in.
 - A sample's marks are flagged exactly when its charges disagree by more than the tolerance.
-- A flagged or incomplete sample gets no mixing estimate, and a flagged one never stands for a source.
-- A complete sample gets exactly three marks, one inside each panel, with the same site, number and
+- A complete sample gets exactly three marks, one inside each panel, with its own site, number and
   flag. An incomplete one gets none. The triangles' marks are at its shares of charge, and the
   diamond's is where their projections meet.
+- A site with two or more complete samples is linked in each panel, through all of its own marks in
+  date order, and no others.
+- The legend pairs each of the first 12 sites with its own name. The table has one row for each
+  sample, below its site's name, and a mark there has the same site, number and flag as the diagram's.
+- A source is all of the named site's balanced samples, and no others. The one that stands for it is
+  the nearest in date, and of those that tie, the earliest. Two different sites are accepted as
+  sources whenever each has a balanced sample.
+- With `--mix`, a sample's row gets that sample's estimate, unless it's flagged, incomplete or from
+  a source. Those get none.
 - A share is given only if it's between 0 and 1, and blending the sources in that share comes
   within the misfit limit of the sample. It's the least-squares share, to a millionth. It's withheld
   only if it's out of range, the fit is poor or the sources are within 5% of each other.
-- Putting a site's samples in order loses none, and leaves them by date.
 
-Only tested: reading the files and options, converting mg/L to charge, choosing an ion's corner,
-finding a source's nearest sample, and writing the marks, links, axes and table as SVG. The tests
-compare finished figures with a separate model, and run 30,000 samples through the built program.
+**Where the proofs stop.** They cover calls that return, so they don't rule out a crash. They begin
+after the CSV has been split into rows and cells. They end at the calls that draw a mark, a link, a
+legend entry, a row or a share: they show that each is made with the right values, but not what SVG
+it writes, or that this ends up in the file.
 
-That no ion is in the wrong sign's triangle is checked at run time, as are overflow and indexes.
+**Only tested:**
+
+- Reading the options and the CSV, skipping empty rows, matching names, and filing each row under
+  its site and date.
+- Converting mg/L to charge, and choosing an ion's corner.
+- Turning a point into pixels, and a site into a colour and a shape.
+- The axes, arrows, key and mixing lines, the table's words, numbers and bars, and putting the SVG
+  together and saving it.
+
+The tests read finished figures back and compare them with a separate model, on random surveys of
+up to 13 ions and 20 sites, with repeated dates, blanks and flagged samples. They also run 30,000
+samples through the built program. No test shows the figure in a browser, so the effect of its style
+sheet, such as picking out a sample's marks, isn't checked.
+
+**Checked at run time:** that no ion is in the wrong sign's triangle, that the waters in a fit have
+the same number of ions, and overflow and indexes.
