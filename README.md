@@ -59,9 +59,9 @@ misfit rises. A close fit shows that a stream could be such a mixture, and not t
 
 **Proved** for every input, starting from each ion's charge rounded to a millionth of a meq/L:
 
-- There are as many samples as the file has rows that aren't empty, and a sample with a blank is
-  never complete. Putting a site's samples in order loses none, and leaves them by date, with those
-  from one day in the order that they came in.
+- There are as many samples as rows that were read, and a sample with a blank is never complete.
+  Putting a site's samples in order loses none, and leaves them by date, with those from one day in
+  the order that they came in.
 - A sample's marks are flagged exactly when its charges disagree by more than the tolerance.
 - A complete sample gets exactly three marks, one inside each panel, with its own site, number and
   flag. An incomplete one gets none. The triangles' marks are at its shares of charge, and the
@@ -86,8 +86,8 @@ it writes, or that this ends up in the file.
 
 **Only tested:**
 
-- Reading the options and the CSV, skipping empty rows, matching names, and filing each row under
-  its site and date.
+- Reading the options and the CSV and passing them on, skipping empty rows, matching names, filing
+  each row under its site and date, and that a row with all of its values counts as complete.
 - Converting mg/L to charge, and choosing an ion's corner.
 - Turning a point into pixels, and a site into a colour and a shape.
 - The axes, arrows, key and mixing lines, the table's words, numbers and bars, and putting the SVG
