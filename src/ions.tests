@@ -50,3 +50,8 @@ test "a table needs its columns, and an ion in each corner" {
     message: "no ion is in the Ca corner: add one, or place one with a 'corner' column",
   }
 }
+
+test "total alkalinity counts as bicarbonate, and not as chloride" {
+  ions = parse(unit_ions.replace("HCO3,", "Total alkalinity,") + "CO3,60,-2")
+  expect ions[3].corner == :bicarbonate
+}
