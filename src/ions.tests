@@ -55,3 +55,27 @@ test "total alkalinity counts as bicarbonate, and not as chloride" {
   ions = parse(unit_ions.replace("HCO3,", "Total alkalinity,") + "CO3,60,-2")
   expect ions[3].corner == :bicarbonate
 }
+
+// How laboratories write an ion, with its charge and the corner that README.md gives it.
+const spellings: List<(List<Text>, Int, Corner)> = [
+  (["Ca", "Ca2+", "Calcium"], 2, :calcium),
+  (["Mg", "Fe(II)", "Cadmium", "Co", "Hardness"], 2, :magnesium),
+  (["Na", "K+", "Caesium", "Hydrogen"], 1, :sodium),
+  (["HCO3", "HCO₃⁻", "Bicarbonate", "Hydrogen carbonate", "Hydrogencarbonate"], -1, :bicarbonate),
+  (["Alkalinity", "Alk"], -1, :bicarbonate),
+  (["CO3", "Carbonate", "Alkalinity as CaCO3", "CaCO3"], -2, :bicarbonate),
+  (["HSO4", "Bisulfate", "Bisulphate", "Hydrogen sulfate"], -1, :sulfate),
+  (["SO4", "Sulfate", "Chromate"], -2, :sulfate),
+  (["Cl", "NO3", "Nitrate as N", "Hydroxide"], -1, :chloride),
+]
+
+test "an ion keeps its corner, whatever a laboratory writes around its name" {
+  (names, charge, corner) = spellings[each(0..spellings.size)]
+  before = each("", "Total ", "Diss. ", "field_", "0.45µm-", "Calculated total ")
+  after = each("", " (dissolved)", "_mg_L", " corrected")
+  for name in names {
+    written = "{before}{name}{after}*"  // The star keeps it apart from the table's other ions.
+    expect corner_of(written, charge) == corner
+    expect corner_of(written.upper_ascii(), charge) == corner
+  }
+}
