@@ -39,6 +39,9 @@ choose one yourself, add a `corner` column. Otherwise:
 | `SO4` | HSO4, and other ions with a charge of −2 or less, such as SO4 |
 | `Cl` | Other ions with a charge of −1, such as Cl, F and NO3 |
 
+Calcium, HCO3, CO3, HSO4 and alkalinity are known by their formulas or English names, among any other
+words, as in `Total alkalinity`. Every other name goes by its charge, so check the axes' labels.
+
 The **samples** have the columns `site` and `date` (such as `2026-03-14`), and one for each ion, in
 mg/L. A value such as `<0.1` counts as 0. A blank means "not measured", which makes the sample
 incomplete: it's listed, but not plotted.

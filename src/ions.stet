@@ -72,17 +72,26 @@ fn chosen_corner(rows: Sheet, column: Int, charge: Int) -> Corner {
   fail rows.mistake("with a charge of {charge}, the corner must be one of {symbols}")
 }
 
-// Only the letters that begin the name count, so that Ca, Ca2+ and Ca++ are all calcium.
+// Any run of letters in the name can say what the ion is, so that Ca, Ca2+ and Total calcium are
+// all calcium.
 fn usual_corner(name: Str, charge: Int) -> Corner {
   claim result.is_positive == (charge > 0)
 
-  (letters, _) = unicode.split_prefix_where(name, c => unicode.is_letter(c))
-  stem = letters.lower_ascii()
+  words = unicode.split_where(name, c => not unicode.is_letter(c)).map(word => word.lower_ascii())
   if charge > 0 {
-    if stem is "ca" | "calcium" { return :calcium }
+    if words.any(word => word is "ca" | "calcium") { return :calcium }
     return if charge == 1 { :sodium } else { :magnesium }
   }
 
-  if stem is "hco" | "co" | "bicarbonate" | "carbonate" | "alkalinity" { return :bicarbonate }
-  if stem == "hso" or charge < -1 { :sulfate } else { :chloride }
+  if words.any(word => names_bicarbonate(word)) { return :bicarbonate }
+  if charge < -1 or words.any(word => names_sulfate(word)) { :sulfate } else { :chloride }
+}
+
+// Alkalinity is often reported as CaCO3.
+fn names_bicarbonate(word: Str) -> Bool {
+  word is "hco" | "co" | "caco" | "alk" | "alkalinity" or word.ends_with("carbonate")
+}
+
+fn names_sulfate(word: Str) -> Bool {
+  word == "hso" or word.ends_with("sulfate") or word.ends_with("sulphate")
 }
