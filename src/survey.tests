@@ -1,4 +1,4 @@
-import ./fixtures { survey_of, unit_ions, water_of }
+import ./fixtures { header, survey_of, unit_ions, water_of }
 
 fn analysis_of(cells: Str) -> Analysis {
   survey_of("Weir,2026-01-01,{cells}").sites[0].samples[0].analysis
@@ -104,4 +104,10 @@ test "a row that can't be read stops the run, and is never skipped" {
 test "the samples after an empty row are still read" {
   good = "Weir,2026-01-01,1,1,1,1,1,1"
   expect survey_of("{good}\n{each("", ",,,,,,,", " ,,,,,,, ")}\n{good}").sites[0].samples.size == 2
+}
+
+test "an empty row above the header, or a line of spaces, is skipped" {
+  good = "Weir,2026-01-01,1,1,1,1,1,1"
+  file = each(",,,,,,,\n{header}{good}", "{header}{good}\n ")
+  expect parse(file, ions.parse(unit_ions)) == survey_of(good)
 }
