@@ -34,7 +34,8 @@
   error. An ion with no column is an error.
 - A cell that isn't a number, is negative, or takes a sample past 1,000 equivalents per litre stops
   the run, with its line, even if the sample is incomplete. So does a row with too few or too many
-  cells, a repeated column name, or a file with no samples. Rows of empty cells are skipped.
+  cells, a repeated column name, or a file with no samples. Rows of empty cells are skipped,
+  whatever their width, and even above the header.
 - A sample with no positive ions, or no negative ones, is incomplete.
 - A mark's number is the sample's place among its site's dates, counting incomplete ones. Samples
   from one day keep the file's order.

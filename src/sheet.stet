@@ -6,31 +6,49 @@ import unicode
 pub data Mistake { line: Int?, message: Text }
 
 // A CSV file with a header. Its columns are found by name, whatever their case and spacing.
-pub type Sheet { reader: csv.Reader }
+pub type Sheet { reader: csv.Reader, names: List<Text> = [] }
 
+// `csv.named_reader` won't do, since it takes an empty row for the header, or refuses its width.
 pub fn open(text: Str) -> Sheet {
-  var reader = csv.named_reader(text, ',') catch e { fail malformed(e) }
-  reader.rename_columns(name => unicode.name_key(name)) catch e { fail malformed(e) }
-  Sheet { reader }
+  var rows = Sheet { reader: csv.reader(text, ',') }, seen = Set<Text>()
+  if not rows.next_filled_row() { return rows }
+  rows.names = rows.reader.row.map(name => unicode.name_key(name))
+  for name in rows.names {
+    if not name.is_empty() and not seen.add(name) {
+      fail rows.mistake("two columns have the same name")
+    }
+  }
+
+  rows
 }
 
-fn malformed(error: csv.ParseError) -> Mistake {
-  Mistake { line: error.line, message: "{error.kind.message()}" }
-}
+pub fn Sheet.column_names(self) -> [Text] { @names }
 
-pub fn Sheet.column_names(self) -> [Text] { @reader.names }
-
-pub fn Sheet.find_column(self, name: Str) -> Int? { @reader.names.find(unicode.name_key(name)) }
+pub fn Sheet.find_column(self, name: Str) -> Int? { @names.find(unicode.name_key(name)) }
 
 pub fn Sheet.column(self, name: Str) -> Int {
   @find_column(name) else fail Mistake { line: none, message: "there's no column named '{name}'" }
 }
 
-// Moves to the next row, or returns false at the end. It skips the rows of empty cells that
-// spreadsheets leave behind.
+// Moves to the next row, or returns false at the end.
 pub fn Sheet.next_row(edit self) -> Bool {
+  claim if succeeds and result { @reader.row.size == @names.size }
+
+  if not @next_filled_row() { return false }
+  if @reader.row.size != @names.size {
+    fail @mistake("a row has a different number of cells than the header")
+  }
+
+  true
+}
+
+// Skips the rows of empty cells that spreadsheets leave behind.
+fn Sheet.next_filled_row(edit self) -> Bool {
   loop {
-    has_row = @reader.next() catch e { fail malformed(e) }
+    has_row = @reader.next() catch e {
+      fail Mistake { line: e.line, message: "{e.kind.message()}" }
+    }
+
     if not has_row { return false }
     if @reader.row.any(cell => not unicode.trim(cell).is_empty()) { return true }
   }
