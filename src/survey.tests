@@ -111,3 +111,11 @@ test "an empty row above the header, or a line of spaces, is skipped" {
   file = each(",,,,,,,\n{header}{good}", "{header}{good}\n ")
   expect parse(file, ions.parse(unit_ions)) == survey_of(good)
 }
+
+test "an ion can't be read from the column of sites" {
+  file = "{header}7,2026-01-01,1,1,1,1,1,1"
+  expect parse(file, ions.parse("{unit_ions}Site,1,1")) fails Mistake {
+    line: none,
+    message: "the ion 'Site' needs a column of its own: rename it in the ion table",
+  }
+}
