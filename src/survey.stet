@@ -38,12 +38,18 @@ pub fn parse(text: Str, ions: [Ion]) -> Survey {
 
   claim if succeeds { last Sheet.next_row returned false }
 
+  // Each ion is read from the column with its name, which is never the sites' or the dates'.
+  claim before read_analysis(source, wanted, columns) {
+    wanted == ions and every at, ion in ions { is_own_column(source, ion, columns[at]) }
+  }
+
   var rows = sheet.open(text), by_site = Map<Text, (Text, List<Sample>)>()
   site_column = rows.column("site")
   date_column = rows.column("date")
-  ion_columns = ions.map(ion => rows.column(ion.name))
+  ion_columns = find_ion_columns(rows, ions)
   while rows.next_row() {
     invariant by_site.values().sum(group => group.1.size) == Sheet.next_row.calls.size
+    invariant every at, ion in ions { is_own_column(rows, ion, ion_columns[at]) }
 
     name = rows.cell(site_column)
     if name.is_empty() { fail rows.mistake("the sample has no site") }
@@ -61,6 +67,23 @@ pub fn parse(text: Str, ions: [Ion]) -> Survey {
   }
 
   Survey { sites: by_site.map((_, (name, samples)) => Site(name, samples)), unused_columns }
+}
+
+spec fn is_own_column(rows: Sheet, ion: Ion, column: Int) -> Bool {
+  rows.find_column(ion.name) == column
+    and rows.find_column("site") != column
+    and rows.find_column("date") != column
+}
+
+fn find_ion_columns(rows: Sheet, ions: [Ion]) -> List<Int> {
+  claim if succeeds {
+    result.size == ions.size and every at, ion in ions { is_own_column(rows, ion, result[at]) }
+  }
+
+  var columns = List<Int>()
+  for ion in ions { columns.push(rows.column(ion.name)) }
+
+  columns
 }
 
 spec fn is_read_from(solute: Solute, rows: Sheet, ion: Ion, column: Int) -> Bool {
