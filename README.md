@@ -63,6 +63,7 @@ misfit rises. A close fit shows that a stream could be such a mixture, and not t
 **Proved** for every input, starting from each ion's charge rounded to a millionth of a meq/L:
 
 - There are as many samples as rows that were read, and a sample with a blank is never complete.
+  Each ion is read from the column with its name, which is never that of the sites or the dates.
   Putting a site's samples in order loses none, and leaves them by date, with those from one day in
   the order that they came in.
 - A sample's marks are flagged exactly when its charges disagree by more than the tolerance.

@@ -81,7 +81,15 @@ fn find_ion_columns(rows: Sheet, ions: [Ion]) -> List<Int> {
   }
 
   var columns = List<Int>()
-  for ion in ions { columns.push(rows.column(ion.name)) }
+  for ion in ions {
+    column = rows.column(ion.name)
+    if rows.find_column("site") == column or rows.find_column("date") == column {
+      message = "the ion '{ion.name}' needs a column of its own: rename it in the ion table"
+      fail Mistake { line: none, message }
+    }
+
+    columns.push(column)
+  }
 
   columns
 }
