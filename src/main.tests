@@ -150,3 +150,11 @@ test "the help names each option's values" with scenarios {
     expect help.contains("--mix SITE SITE") and help.contains("--max-misfit PERCENT")
   })
 }
+
+test "a column of values with no heading is pointed out" with scenarios {
+  with_tool(() => {
+    write_file("in.csv", "{header.trim_end()},\nWeir,2026-01-10,1,1,1,1,1,1,119")
+    expect piper().stderr
+      == "piper: left out these columns, which aren't in the ion table: column 9 (no name)\n"
+  })
+}
