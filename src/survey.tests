@@ -119,3 +119,28 @@ test "an ion can't be read from the column of sites" {
     message: "the ion 'Site' needs a column of its own: rename it in the ion table",
   }
 }
+
+data Extra { is_named: Bool, is_filled: [Bool; 3] }
+
+test "an extra column is reported unless it's wholly empty, and changes no sample" (
+  extras: List<Extra>,
+) {
+  good = List.filled(3, Text("Weir,2026-01-01,1,2,3,4,5,6"))
+  var heading = Text(header.trim_end()), rows = copy good, expected = List<Text>()
+  for at, extra in extras {
+    heading.add(if extra.is_named { ",extra {at}" } else { ", " })
+    for row, is_filled in extra.is_filled {
+      rows[row].add(if is_filled { ",9" } else { ", " })
+    }
+
+    if extra.is_named {
+      expected.push("extra {at}")
+    } else if extra.is_filled.has(true) {
+      expected.push("column {at + 9} (no name)")
+    }
+  }
+
+  found = parse("{heading}\n{rows.join("\n")}", ions.parse(unit_ions))
+  expect found.unused_columns == expected
+  expect found.sites == survey_of(good.join("\n")).sites
+}
