@@ -31,7 +31,8 @@
 - Names of sites, ions and columns match whatever their case and the spaces around them. A site is
   shown as it was first spelled.
 - A samples column that isn't in the ion table, such as pH, is left out, with a note on standard
-  error. An ion with no column is an error, and so is one named `site` or `date`.
+  error, unless it has neither a name nor a value. An ion with no column is an error, and so is one
+  named `site` or `date`.
 - A cell that isn't a number, is negative, or takes a sample past 1,000 equivalents per litre stops
   the run, with its line, even if the sample is incomplete. So does a row with too few or too many
   cells, a repeated column name, or a file with no samples. Rows of empty cells are skipped,

@@ -47,6 +47,7 @@ pub fn parse(text: Str, ions: [Ion]) -> Survey {
   site_column = rows.column("site")
   date_column = rows.column("date")
   ion_columns = find_ion_columns(rows, ions)
+  var has_value = List.filled(rows.column_names().size, false)
   while rows.next_row() {
     invariant by_site.values().sum(group => group.1.size) == Sheet.next_row.calls.size
     invariant every at, ion in ions { is_own_column(rows, ion, ion_columns[at]) }
@@ -57,16 +58,28 @@ pub fn parse(text: Str, ions: [Ion]) -> Survey {
       else fail rows.mistake("'{rows.cell(date_column)}' isn't a date such as 2026-03-14")
     sample = Sample { date, analysis: read_analysis(rows, ions, ion_columns) }
     by_site.get_or_insert(unicode.name_key(name), (name, [])).1.push(sample)
+    note_values(rows, edit has_value)
   }
 
   if by_site.is_empty() { fail Mistake { line: none, message: "there are no samples" } }
   var unused_columns = List<Text>()
   for column, name in rows.column_names() {
-    is_used = column == site_column or column == date_column or ion_columns.has(column)
-    if not is_used and not name.is_empty() { unused_columns.push(name) }
+    if column == site_column or column == date_column or ion_columns.has(column) { continue }
+    if not name.is_empty() {
+      unused_columns.push(name)
+    } else if has_value[column] {
+      unused_columns.push("column {column + 1} (no name)")
+    }
   }
 
   Survey { sites: by_site.map((_, (name, samples)) => Site(name, samples)), unused_columns }
+}
+
+// Marks each column that has a value in the current row.
+fn note_values(rows: Sheet, edit has_value: [Bool]) {
+  for column in 0..has_value.size {
+    if not has_value[column] { has_value[column] = not rows.cell(column).is_empty() }
+  }
 }
 
 spec fn is_own_column(rows: Sheet, ion: Ion, column: Int) -> Bool {
