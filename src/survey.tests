@@ -144,3 +144,8 @@ test "an extra column is reported unless it's wholly empty, and changes no sampl
   expect found.unused_columns == expected
   expect found.sites == survey_of(good.join("\n")).sites
 }
+
+test "a trace of an ion counts, down to a millionth of a meq/L" {
+  (cell, charge) = each(("0.000001", 1), ("0.0004", 400), ("2.5E-2", 25_000))
+  expect analysis_of("0,{cell},0,0,{cell},0") == :complete(water_of([0, charge, 0, 0, charge, 0]))
+}
