@@ -12,6 +12,19 @@
   being cleaned up.
 - **Where do iron, aluminium and acid go?** A Piper diagram has no corner for them, but they can
   carry much of mine water's charge. Here every ion joins a corner, and the axes name them all.
+- **Should an ion with an unknown name be refused?** Here it goes to a corner by its charge, so
+  bicarbonate under a name such as `ANC` counts as chloride if another ion fills the HCO3 corner.
+  Only the axis's label shows it. Requiring the `corner` column would rule that out.
+- **How different must the sources be?** Here, by more than 5%. But if they differ by less than the
+  misfit limit, shares from 0% to 100% may all fit closely, and the best is shown with no warning.
+  The least difference could follow `--max-misfit`.
+- **Are `Road bridge` and `Road  bridge` one site?** Here spaces inside a name count, so they're
+  two, which look alike in the figure and aren't linked. They could be merged, or refused.
+- **Must a printed figure say which source a share is from?** The table's heading cuts a name of
+  more than 18 characters, so if the sources' names begin alike, only the tooltip and the bar's
+  colour tell. The table could call them the first and second source.
+- **Should other kinds of CSV be read?** Here a file has commas, is UTF-8, and ends its lines in LF
+  or CR LF. Semicolons, other encodings and bare CRs are refused, and could be detected.
 
 ## Rules that must always hold
 
@@ -43,6 +56,7 @@
 - Links pass through flagged samples, and over incomplete ones.
 - `--tolerance` and `--max-misfit` are from 0 to 100, with at most two decimal places.
 - An imbalance or a misfit that's exactly at its limit passes. Both are shown rounded away from 0.
+  They're worked out from charges and shares that are rounded to millionths, which can tip a tie.
 - A share that's outside 0 to 1 by any amount isn't reported, and is never moved into range.
 - If two of a source's samples are equally near, the earlier date wins, and then the file's order.
 - The sources' own samples get no share. A source with no balanced sample is an error.
