@@ -1,6 +1,7 @@
 // These tests run the real main on a simulated machine.
 import server/scenarios { CommandResult, check_all_or_nothing, run_command, write_file }
 import ./fixtures { between, header, table_rows, unit_ions }
+import ./readback
 
 const rows = """
   Adit,2026-01-10,8,10,2,0,19,1
@@ -156,5 +157,57 @@ test "a column of values with no heading is pointed out" with scenarios {
     write_file("in.csv", "{header.trim_end()},\nWeir,2026-01-10,1,1,1,1,1,1,119")
     expect piper().stderr
       == "piper: left out these columns, which aren't in the ion table: column 9 (no name)\n"
+  })
+}
+
+const round_ions = """
+  ion,mass,charge
+  Ca,40,2
+  Mg,24,2
+  Na,23,1
+  HCO3,61,-1
+  SO4,96,-2
+  Cl,35.5,-1
+  """
+
+const misspaced_rows = """
+  Main adit,2025-01-10,200,120,23,0,960,35.5
+  Main  adit,2026-01-10,110,60,23,30.5,480,35.5
+  Upstream,2026-01-10,20,0,23,61,0,35.5
+  Weir,2026-01-10,65,30,23,45.75,240,35.5
+  """
+
+fn write_inputs(ion_text: Str, sample_text: Str) {
+  write_file("ions.csv", ion_text)
+  write_file("in.csv", sample_text)
+}
+
+fn expect_one_adit(svg: Str) {
+  expect readback.site_legend(svg).map(entry => entry.label) == ["Main adit", "Upstream", "Weir"]
+  expect readback.tracks(svg).map(track => track.stops.size) == [2, 2, 2]
+  expect table_rows(svg).last()
+    == "1 | 2026-01-10 | 6.750 | 6.750 | 0.00% | 50.0% | 0.00% | 2026-01-10 and 2026-01-10"
+}
+
+test "a doubled space doesn't split a site" with scenarios {
+  with_tool(() => {
+    write_inputs(round_ions, header + misspaced_rows)
+    expect_one_adit(piper("--mix 'Main adit' Upstream").stdout)
+    expect piper("--mix 'Main adit' 'Main  adit'")
+      == refusal(1, "--mix: the two sources are the same site")
+    expect piper("--mix Mainadit Upstream") == refusal(1, "--mix: no site is named 'Mainadit'")
+  })
+}
+
+test "a tab, a line break or a non-breaking space in a name matches a space" with scenarios {
+  with_tool(() => {
+    write_inputs(
+      round_ions.replace("HCO3", "Total alkalinity"),
+      header.replace("HCO3", "\"Total\nalkalinity\"")
+        + misspaced_rows.replace("Main  adit", "MAIN\tadit"),
+    )
+    result = piper("--mix 'Main\u{a0}adit' Upstream")
+    expect result.stderr == ""
+    expect_one_adit(result.stdout)
   })
 }
