@@ -18,8 +18,6 @@
 - **How different must the sources be?** Here, by more than 5%. But if they differ by less than the
   misfit limit, shares from 0% to 100% may all fit closely, and the best is shown with no warning.
   The least difference could follow `--max-misfit`.
-- **Are `Road bridge` and `Road  bridge` one site?** Here spaces inside a name count, so they're
-  two, which look alike in the figure and aren't linked. They could be merged, or refused.
 - **Must a printed figure say which source a share is from?** The table's heading cuts a name of
   more than 18 characters, so if the sources' names begin alike, only the tooltip and the bar's
   colour tell. The table could call them the first and second source.
@@ -38,11 +36,14 @@
    that share comes close to the sample.
 6. A site's samples are linked in date order, and never to another site's.
 7. No sample goes missing: each one is listed, with the reason for any mark or share that it lacks.
+8. Replacing a space in a name by other white space never changes a sample's site, or any share.
 
 ## Other rules that a user would notice
 
-- Names of sites, ions and columns match whatever their case and the spaces around them. A site is
-  shown as it was first spelled.
+- Names of sites, ions and columns, and those after `--mix`, match whatever their case and the spaces
+  around them. Inside a name, any run of white space, including tabs, line breaks and non-breaking
+  spaces, matches one space, but `Mainadit` isn't `Main adit`. A site is shown as it was first
+  spelled.
 - A samples column that isn't in the ion table, such as pH, is left out, with a note on standard
   error, unless it has neither a name nor a value. An ion with no column is an error, and so is one
   named `site` or `date`.

@@ -1,6 +1,7 @@
 // The ion table: each ion's mass and charge, and the corner of the diagram that it counts toward.
 import unicode
 import ./sheet { Mistake, Sheet }
+import ./spelling { name_key }
 
 // The corners of the two triangles, each named for the ion that usually fills it.
 pub table Corner | symbol: Str | is_positive: Bool {
@@ -27,7 +28,7 @@ pub fn parse(text: Str) -> List<Ion> {
   while rows.next_row() {
     name = rows.cell(name_column)
     if name.is_empty() { fail rows.mistake("the ion has no name") }
-    if not seen.add(unicode.name_key(name)) { fail rows.mistake("{name} is listed twice") }
+    if not seen.add(name_key(name)) { fail rows.mistake("{name} is listed twice") }
     mass = parse_mass(rows.cell(mass_column))
       else fail rows.mistake("the mass of {name} must be a number above 0, in g/mol")
     charge = parse_charge(rows.cell(charge_column)) else fail rows.mistake(

@@ -1,7 +1,7 @@
 // Chooses the samples that go into a mixing estimate, and keeps the flagged ones out.
 import time { Date }
-import unicode
 import ./blend { Fit, is_close_blend }
+import ./spelling { name_key }
 import ./survey { Sample, Site }
 import ./water { Percent, Water }
 
@@ -38,7 +38,7 @@ pub type Source { pub readonly name: Text, pub readonly site: Size, readings: Li
 pub type BadSource = unknown_site(Text) | no_balanced_sample(Text) | same_site
 
 spec fn site_named(sites: [Site], name: Str) -> Int? {
-  sites.find_where(site => unicode.name_key(site.name) == unicode.name_key(name))
+  sites.find_where(site => name_key(site.name) == name_key(name))
 }
 
 spec fn can_be_source(sites: [Site], name: Str, tolerance: Percent) -> Bool {
@@ -61,7 +61,7 @@ fn find_source(sites: [Site], name: Str, tolerance: Percent) -> Source {
     every reading in result.readings { reading.water.is_balanced(tolerance) }
   }
 
-  site = sites.find_where(site => unicode.name_key(site.name) == unicode.name_key(name))
+  site = sites.find_where(site => name_key(site.name) == name_key(name))
     else fail BadSource.unknown_site(name)
   readings = readings_of(sites[site], tolerance)
   prove site_named(sites, name) == site

@@ -1,6 +1,7 @@
 // Reads the CSV files that people export from a spreadsheet.
 import csv
 import unicode
+import ./spelling { name_key }
 
 // Something that the user has to mend in a file. A mistake in the file as a whole has no line.
 pub data Mistake { line: Int?, message: Text }
@@ -12,7 +13,7 @@ pub type Sheet { reader: csv.Reader, names: List<Text> = [] }
 pub fn open(text: Str) -> Sheet {
   var rows = Sheet { reader: csv.reader(text, ',') }, seen = Set<Text>()
   if not rows.next_filled_row() { return rows }
-  rows.names = rows.reader.row.map(name => unicode.name_key(name))
+  rows.names = rows.reader.row.map(name => name_key(name))
   for name in rows.names {
     if not name.is_empty() and not seen.add(name) {
       fail rows.mistake("two columns have the same name")
@@ -24,7 +25,7 @@ pub fn open(text: Str) -> Sheet {
 
 pub fn Sheet.column_names(self) -> [Text] { @names }
 
-pub fn Sheet.find_column(self, name: Str) -> Int? { @names.find(unicode.name_key(name)) }
+pub fn Sheet.find_column(self, name: Str) -> Int? { @names.find(name_key(name)) }
 
 pub fn Sheet.column(self, name: Str) -> Int {
   @find_column(name) else fail Mistake { line: none, message: "there's no column named '{name}'" }

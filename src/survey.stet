@@ -1,8 +1,8 @@
 // The samples, read from their file and gathered by site.
 import time { Date }
-import unicode
 import ./ions { Ion }
 import ./sheet { Mistake, Sheet }
+import ./spelling { name_key }
 import ./water { Charge, Solute, Water }
 
 // An incomplete analysis says what it lacks, such as "no value for Mg".
@@ -57,7 +57,7 @@ pub fn parse(text: Str, ions: [Ion]) -> Survey {
     date = Date.parse(rows.cell(date_column))
       else fail rows.mistake("'{rows.cell(date_column)}' isn't a date such as 2026-03-14")
     sample = Sample { date, analysis: read_analysis(rows, ions, ion_columns) }
-    by_site.get_or_insert(unicode.name_key(name), (name, [])).1.push(sample)
+    by_site.get_or_insert(name_key(name), (name, [])).1.push(sample)
     note_values(rows, edit has_value)
   }
 
