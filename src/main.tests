@@ -211,3 +211,23 @@ test "a tab, a line break or a non-breaking space in a name matches a space" wit
     expect_one_adit(result.stdout)
   })
 }
+
+test "sources that are 8% apart give a share only if the misfit limit is below 8%" with scenarios {
+  with_tool(() => {
+    write_inputs(
+      round_ions,
+      header + """
+        East brook,2026-01-10,108,19.2,69,329.4,76.8,106.5
+        West brook,2026-01-10,100,24,69,305,96,106.5
+        Weir,2026-01-10,104,21.6,69,317.2,86.4,106.5
+        """,
+    )
+    (option, verdict) = each(
+      ("", "No share: the sources are too alike"),
+      ("--max-misfit 8", "No share: the sources are too alike"),
+      ("--max-misfit 7.99", "50.0%"),
+    )
+    svg = piper("--mix 'East brook' 'West brook' {option}").stdout
+    expect readback.rows(svg)[6].cells[4] == verdict
+  })
+}
