@@ -34,6 +34,11 @@ spec fn contrast(first: Water, second: Water) -> Int {
   range_list(0, first.solutes.size).sum(ion => (level(first, ion) - level(second, ion)).abs())
 }
 
+// They differ by at most this percentage of the stronger one's charge.
+spec fn are_within(first: Water, second: Water, limit: Percent) -> Bool {
+  contrast(first, second) * 10_000 <= limit.units * max(first.total(), second.total())
+}
+
 // How far one ion of the sample is from a blend with this share, in millionths of a Charge.
 spec fn ion_error(sample: Water, first: Water, second: Water, share: Int, ion: Int) -> Int {
   blended = share * level(first, ion) + (whole - share) * level(second, ion)
@@ -90,9 +95,16 @@ pub fn fit(sample: Water, first: Water, second: Water, max_misfit: Percent) -> F
   }
 
   claim (result is :sources_alike)
-    == (contrast(first, second) * 20 <= max(first.total(), second.total()))
+    == (are_within(first, second, 5)
+      or (are_within(first, second, max_misfit) and are_within(first, second, 25)))
   claim if result is :beyond_first { toward > span }
   claim if result is :beyond_second { toward < 0 }
+
+  // Unless the limit is a loose one, no share comes from sources that would pass for each other.
+  claim if result is :close(_, _) and max_misfit <= 25 {
+    not (is_close_blend(first, first, second, 0, max_misfit)
+      and is_close_blend(second, first, second, whole, max_misfit))
+  }
 
   if are_alike(first, second) { return :sources_alike }
   numerator = project(sample, first, second)

@@ -36,7 +36,29 @@ test "sources that can't be told apart give no share" {
   first = water_of([100, 0, 0, 0, 100, 0])
   expect fit(first, first, first, 10) == :sources_alike
   expect fit(first, first, water_of([95, 0, 0, 0, 95, 0]), 10) == :sources_alike
-  expect fit(first, first, water_of([95, 0, 0, 0, 94, 0]), 10) == :close(whole, 0)
+  expect fit(first, first, water_of([95, 0, 0, 0, 94, 0]), 5) == :close(whole, 0)
+}
+
+// A misfit limit, and the largest difference in 20,000 at which sources are too alike under it.
+const alike_up_to: List<(Percent, Int)> = [
+  (0, 1000),
+  (4.99, 1000),
+  (5.01, 1002),
+  (10, 2000),
+  (24.99, 4998),
+  (25.01, 5000),
+  (100, 5000),
+]
+
+test "sources are too alike up to the misfit limit, which counts as 5% to 25%" {
+  (limit, gap) = alike_up_to[each(0..alike_up_to.size)]
+  strong = water_of([10_000, 0, 0, 0, 10_000, 0])
+  near = water_of([10_000 - gap / 2, 0, 0, 0, 10_000 - gap / 2, 0])
+  apart = water_of([10_000 - gap / 2, 0, 0, 0, 9999 - gap / 2, 0])
+  expect fit(strong, strong, near, limit) == :sources_alike
+  expect fit(strong, near, strong, limit) == :sources_alike
+  expect fit(strong, strong, apart, limit) == :close(whole, 0)
+  expect fit(strong, apart, strong, limit) == :close(0, 0)
 }
 
 test "the strongest and the weakest waters don't overflow" {

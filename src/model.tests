@@ -198,7 +198,8 @@ fn differences(a: [Int], b: [Int]) -> List<Int> { List.filled_by(a.size, i => (a
 fn squared_distance(a: [Int], b: [Int]) -> Int { differences(a, b).sum(gap => gap * gap) }
 
 fn Survey.fit(self, sample: [Int], first: [Int], second: [Int]) -> (Verdict, Int?) {
-  if 20 * differences(first, second).sum() <= max(first.sum(), second.sum()) {
+  limit = if @max_misfit < 5 { 5 } else if @max_misfit > 25 { 25 } else { @max_misfit }
+  if 100 * differences(first, second).sum() <= limit * max(first.sum(), second.sum()) {
     return (:withheld("the sources are too alike"), none)
   }
 
