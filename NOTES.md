@@ -15,9 +15,6 @@
 - **Should an ion with an unknown name be refused?** Here it goes to a corner by its charge, so
   bicarbonate under a name such as `ANC` counts as chloride if another ion fills the HCO3 corner.
   Only the axis's label shows it. Requiring the `corner` column would rule that out.
-- **How different must the sources be?** Here, by more than 5%. But if they differ by less than the
-  misfit limit, shares from 0% to 100% may all fit closely, and the best is shown with no warning.
-  The least difference could follow `--max-misfit`.
 - **Must a printed figure say which source a share is from?** The table's heading cuts a name of
   more than 18 characters, so if the sources' names begin alike, only the tooltip and the bar's
   colour tell. The table could call them the first and second source.
@@ -37,6 +34,7 @@
 6. A site's samples are linked in date order, and never to another site's.
 7. No sample goes missing: each one is listed, with the reason for any mark or share that it lacks.
 8. Replacing a space in a name by other white space never changes a sample's site, or any share.
+9. No share is given for sources that are too alike, and no other sources are called so.
 
 ## Other rules that a user would notice
 

@@ -17,7 +17,7 @@ doesn't balance, and winter road salt spoils the fit at the bridge.
 | `--ions FILE` | The ion table, which is required. |
 | `--mix SITE SITE` | The two sources. Each other sample gets the share that's from the first. |
 | `--tolerance PERCENT` | The largest imbalance that isn't flagged. 5 by default. |
-| `--max-misfit PERCENT` | The largest misfit that still gives a share. 10 by default. |
+| `--max-misfit PERCENT` | The largest misfit that still gives a share. 10 by default. It also sets how different the sources must be. |
 | `--title TEXT` | The figure's heading. |
 | `-o FILE` | Saves the figure instead of printing it. |
 
@@ -54,6 +54,9 @@ incomplete: it's listed, but not plotted.
   every ion's meq/L. Each source is represented by its balanced sample that's nearest in date.
 - The **misfit** is the difference between that blend and the sample, summed over the ions, as a
   percentage of the sample's total charge.
+- The sources are **too alike** for a share if their difference, summed over the ions as a
+  percentage of the stronger one's total charge, is at most the misfit limit. For this purpose only,
+  a limit below 5% counts as 5%, and one above 25% counts as 25%.
 
 The fit assumes that the ions only mix. Where iron settles out or acid uses up bicarbonate, the
 misfit rises. A close fit shows that a stream could be such a mixture, and not that it is one.
@@ -81,7 +84,9 @@ misfit rises. A close fit shows that a stream could be such a mixture, and not t
   a source. Those get none.
 - A share is given only if it's between 0 and 1, and blending the sources in that share comes
   within the misfit limit of the sample. It's the least-squares share, to a millionth. It's withheld
-  only if it's out of range, the fit is poor or the sources are within 5% of each other.
+  only if it's out of range, the fit is poor or the sources are too alike.
+- Sources that are too alike give no share, and no others are found to be so. With a misfit limit of
+  up to 25%, no share comes from two sources that would each pass as a close fit for the other.
 
 **Where the proofs stop.** They cover calls that return, so they don't rule out a crash. They begin
 after the CSV has been split into rows and cells. They end at the calls that draw a mark, a link, a

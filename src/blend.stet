@@ -4,9 +4,10 @@
 // mix in proportion to volume: a little strong seepage moves a mark most of the way.
 import ./water { Hundredths, Percent, Share, Water, whole }
 
-// Sources that differ by no more than a laboratory's usual error can't be told apart, so any share
-// would fit. This is a percentage of the stronger one's charge.
-const least_contrast = 5
+// Sources that differ by no more than the misfit limit can't be told apart, so any share would fit.
+// For that purpose, the limit is held between these percentages of the stronger one's charge.
+const least_contrast: Percent = 5   // A laboratory's usual error.
+const ample_contrast: Percent = 25  // A loose limit still gives shares for an adit and a stream.
 
 // A share is the part of the volume that's from the first source. A misfit is how far the blend is
 // from the sample, summed over the ions, as a percentage of the sample's charge.
@@ -37,6 +38,11 @@ spec fn contrast(first: Water, second: Water) -> Int {
 // They differ by at most this percentage of the stronger one's charge.
 spec fn are_within(first: Water, second: Water, limit: Percent) -> Bool {
   contrast(first, second) * 10_000 <= limit.units * max(first.total(), second.total())
+}
+
+spec fn are_too_alike(first: Water, second: Water, max_misfit: Percent) -> Bool {
+  are_within(first, second, 5)
+    or (are_within(first, second, max_misfit) and are_within(first, second, 25))
 }
 
 // How far one ion of the sample is from a blend with this share, in millionths of a Charge.
@@ -94,9 +100,7 @@ pub fn fit(sample: Water, first: Water, second: Water, max_misfit: Percent) -> F
       )
   }
 
-  claim (result is :sources_alike)
-    == (are_within(first, second, 5)
-      or (are_within(first, second, max_misfit) and are_within(first, second, 25)))
+  claim (result is :sources_alike) == are_too_alike(first, second, max_misfit)
   claim if result is :beyond_first { toward > span }
   claim if result is :beyond_second { toward < 0 }
 
@@ -106,7 +110,9 @@ pub fn fit(sample: Water, first: Water, second: Water, max_misfit: Percent) -> F
       and is_close_blend(second, first, second, whole, max_misfit))
   }
 
-  if are_alike(first, second) { return :sources_alike }
+  if are_alike(first, second, max_misfit) { return :sources_alike }
+  prove blend_error(first, first, second, 0) == whole * contrast(first, second)
+  prove blend_error(second, first, second, whole) == whole * contrast(first, second)
   numerator = project(sample, first, second)
   denominator = project(first, first, second)
   if numerator < 0 { return :beyond_second }
@@ -116,13 +122,18 @@ pub fn fit(sample: Water, first: Water, second: Water, max_misfit: Percent) -> F
   if misfit <= max_misfit { :close(share, misfit) } else { :poor(misfit) }
 }
 
-fn are_alike(first: Water, second: Water) -> Bool {
+fn are_alike(first: Water, second: Water, max_misfit: Percent) -> Bool {
+  require first.solutes.size == second.solutes.size
+
+  claim result == are_too_alike(first, second, max_misfit)
+
   var difference = 0
   for ion, solute in first.solutes {
     difference += (solute.charge - second.solutes[ion].charge).abs()
   }
 
-  difference * 100 <= least_contrast * max(first.total(), second.total())
+  limit = max_misfit.clamp(least_contrast, ample_contrast)
+  difference * 10_000 <= limit.units * max(first.total(), second.total())
 }
 
 fn project(sample: Water, first: Water, second: Water) -> i128 {
