@@ -79,3 +79,19 @@ test "an ion keeps its corner, whatever a laboratory writes around its name" {
     expect corner_of(written.upper_ascii(), charge) == corner
   }
 }
+
+test "nitrate as CaCO3 counts as chloride, and calcium-corrected Mg as magnesium" {
+  expect corner_of("Nitrate as CaCO3", -1) == :chloride
+  expect corner_of("Mg (Ca-corrected)", 2) == :magnesium
+}
+
+test "an ion that's named only in brackets needs the corner column" {
+  hardness = unit_ions.replace("Ca,", "Hardness (Ca),")
+  expect parse(hardness) fails Mistake {
+    line: none,
+    message: "no ion is in the Ca corner: add one, or place one with a 'corner' column",
+  }
+
+  placed = hardness.replace("\n", ",\n").replace("charge,", "charge,corner")
+  expect parse(placed.replace("(Ca),2,2,", "(Ca),2,2,Ca"))[0].corner == :calcium
+}

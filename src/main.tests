@@ -231,3 +231,36 @@ test "sources that are 8% apart give a share only if the misfit limit is below 8
     expect readback.rows(svg)[6].cells[4] == verdict
   })
 }
+
+test "a unit or a remark in an ion's name doesn't move its marks" with scenarios {
+  with_tool(() => {
+    write_inputs(
+      """
+        ion,mass,charge
+        Ca as CaCO3,100,2
+        Mg (Ca-corrected),24,2
+        Na,23,1
+        Total alkalinity (as CaCO3),50,-1
+        SO4,96,-2
+        Cl AS CaCO3,50,-1
+        Nitrate as CaCO3,50,-1
+        """,
+      """
+        site,date,Ca as CaCO3,Mg (Ca-corrected),Na,Total alkalinity (as CaCO3),SO4,Cl AS CaCO3,Nitrate as CaCO3
+        Weir,2026-01-10,100,12,23,50,48,75,25
+        """,
+    )
+    result = piper()
+    expect result.stderr == ""
+    (axes, marks) = (readback.axes(result.stdout), readback.plotted(result.stdout)[0].marks)
+    expect List.filled_by(6, i => (axes[i].title, axes[i].reading_at(marks[i / 3].at).round_to(1)))
+      == [
+        ("Ca as CaCO3", 50.0),
+        ("Mg (Ca-corrected)", 25.0),
+        ("Na", 25.0),
+        ("Total alkalinity (as CaCO3)", 25.0),
+        ("SO4", 25.0),
+        ("Cl AS CaCO3 + Nitrate as CaCO3", 50.0),
+      ]
+  })
+}
