@@ -95,3 +95,27 @@ test "an ion that's named only in brackets needs the corner column" {
   placed = hardness.replace("\n", ",\n").replace("charge,", "charge,corner")
   expect parse(placed.replace("(Ca),2,2,", "(Ca),2,2,Ca"))[0].corner == :calcium
 }
+
+test "nothing after a bracket or the word 'as' changes an ion's corner" (remark: Text, pick: u16) {
+  all_names = spellings.flat_map(spelling => spelling.0)
+  other = all_names[Int(pick) % all_names.size]
+  for (names, charge, corner) in spellings {
+    for opening in ["(", " (", " as ", " AS ", "_As_", ", aS\u{a0}", " (x) ", " as x ("] {
+      for name in names {
+        expect usual_corner("{name}{opening}{other} {remark}", charge) == corner
+      }
+    }
+  }
+}
+
+test "only the whole word 'as' begins a remark" {
+  (names, charge, corner) = spellings[each(0..spellings.size)]
+  before = each("Gas ", "Assayed ", "Measured ", "Éas ", "A s ")
+  for name in names { expect corner_of("{before}{name}", charge) == corner }
+}
+
+test "a name that's all remark, such as arsenic's, goes by its charge" {
+  name = each("As", "As(III)", "(Ca)", "(total) alkalinity", "as CaCO3")
+  expect [3, 1, -1, -3].map(charge => corner_of(name, charge))
+    == [Corner.magnesium, :sodium, :chloride, :sulfate]
+}
