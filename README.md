@@ -42,6 +42,11 @@ choose one yourself, add a `corner` column. Otherwise:
 Calcium, HCO3, CO3, HSO4 and alkalinity are known by their formulas or English names, among any other
 words, as in `Total alkalinity`. Every other name goes by its charge, so check the axes' labels.
 
+In choosing a corner, everything from a name's first `(`, or from the word `as` in any letter case,
+is ignored. So `Nitrate as CaCO3` goes with Cl, and `Mg (Ca-corrected)` with Mg. That part is ignored
+even where it's what names the ion, so `Hardness (Ca)` needs the `corner` column. The whole name
+still finds the ion's column and labels its axis.
+
 The **samples** have the columns `site` and `date` (such as `2026-03-14`), and one for each ion, in
 mg/L. A value such as `<0.1` counts as 0. A blank means "not measured", which makes the sample
 incomplete: it's listed, but not plotted.

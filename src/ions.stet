@@ -73,12 +73,21 @@ fn chosen_corner(rows: Sheet, column: Int, charge: Int) -> Corner {
   fail rows.mistake("with a charge of {charge}, the corner must be one of {symbols}")
 }
 
-// Any run of letters in the name can say what the ion is, so that Ca, Ca2+ and Total calcium are
-// all calcium.
+// The name's runs of letters, in lower case. A bracket or the word "as" begins a unit or a remark,
+// which is left out since it may name another ion, as in Nitrate as CaCO3.
+fn words_before_remark(name: Str) -> List<Text> {
+  var words = unicode
+    .split_where(name.cut('(').0, c => not unicode.is_letter(c))
+    .map(word => word.lower_ascii())
+  if words.find("as") is some(at) { words.truncate(at) }
+  words
+}
+
+// Any of the words can say what the ion is, so that Ca, Ca2+ and Total calcium are all calcium.
 fn usual_corner(name: Str, charge: Int) -> Corner {
   claim result.is_positive == (charge > 0)
 
-  words = unicode.split_where(name, c => not unicode.is_letter(c)).map(word => word.lower_ascii())
+  words = words_before_remark(name)
   if charge > 0 {
     if words.any(word => word is "ca" | "calcium") { return :calcium }
     return if charge == 1 { :sodium } else { :magnesium }
