@@ -264,3 +264,26 @@ test "a unit or a remark in an ion's name doesn't move its marks" with scenarios
       ]
   })
 }
+
+test "the table says whose share it shows, though the sources' names begin alike" with scenarios {
+  with_tool(() => {
+    write_inputs(
+      round_ions,
+      header + """
+        Nant y Bai tailings bypass,2026-01-10,20,0,23,61,0,35.5
+        Nant y Bai tailings seep,2026-01-10,110,60,23,30.5,480,35.5
+        Weir,2026-01-10,42.5,15,23,53.375,120,35.5
+        """,
+    )
+    options = "--mix 'Nant y Bai tailings seep' 'Nant y Bai tailings bypass' --max-misfit 100"
+    expect table_rows(piper(options).stdout) == [
+      "Date | + meq/L | − meq/L | Imbalance | Share of the water from the first source | Misfit | Sources sampled on",
+      "Nant y Bai tailings bypass (second source)",
+      "1 | 2026-01-10 | 2.000 | 2.000 | 0.00%",
+      "Nant y Bai tailings seep (first source)",
+      "1 | 2026-01-10 | 11.500 | 11.500 | 0.00%",
+      "Weir",
+      "1 | 2026-01-10 | 4.375 | 4.375 | 0.00% | 25.0% | 0.00% | 2026-01-10 and 2026-01-10",
+    ]
+  })
+}
