@@ -7,6 +7,8 @@ import ./readback { Spot, Symbol, are_at, number }
 import ./survey
 import ./water { Hundredths, Percent }
 
+const roles: [Str; 2] = [" (first source)", " (second source)"]
+
 fn percent(amount: Int) -> Percent { Hundredths.units(100 * amount) }
 
 fn figure_of(given: Survey, is_mixed: Bool) -> Text {
@@ -86,7 +88,10 @@ test "a site has one symbol in the diagram, the legend and the table" (seed: u32
   }
 
   for row in readback.rows(svg) {
-    if row.cells.size == 1 { heading = row.cells[0].trim_suffix(" (source)") }
+    if row.cells.size == 1 {
+      heading = row.cells[0].trim_suffix(roles[0]).trim_suffix(roles[1])
+    }
+
     for mark in row.marks { seen.add((heading, mark.symbol)) }
   }
 
@@ -145,7 +150,8 @@ test "each share is the model's, and its bar shows the same" (seed: u32) {
   expect rows[0].cells[4] == "Share of the water from Site 0"
   var next = 1
   for site in given.sites() {
-    expect rows[next].cells == [if sources.has(site) { "{site} (source)" } else { site }]
+    expect rows[next].cells
+      == [if sources.find(site) is some(at) { "{site}{roles[at]}" } else { site }]
     next += 1
     for visit in given.history(site) {
       row = rows[next]

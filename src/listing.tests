@@ -1,4 +1,5 @@
 import ./fixtures { survey_of, table_rows }
+import ./readback
 
 test "every sample has a row, which says why it's flagged or missing" {
   found = survey_of("""
@@ -29,4 +30,33 @@ test "the table shows a site's name in full, where the legend has cut it short" 
   name = "Wheal Margaret mine, outflow of the lower adit, 20 m above the settling pond"
   (drawn, _) = draw(survey_of("\"{name}\",2026-01-01,1,1,1,1,1,1").sites, 5, none, 1000)
   expect table_rows(drawn.text())[1] == name
+}
+
+// The table's rows as they're printed, with no tooltips. The weir is a quarter the first source.
+fn printed_rows(first: Str, second: Str, is_first_above: Bool) -> List<readback.Row> {
+  var lines: List<Text> = ["{first},2026-01-01,0,8,0,0,8,0", "{second},2026-01-01,4,0,0,4,0,0"]
+  if not is_first_above { lines.reverse() }
+  sites = survey_of("{lines.join("\n")}\nWeir,2026-01-01,3,2,0,3,2,0").sites
+  readback.rows(draw(sites, 5, Mixing(sites, (first, second), 5, 10), 1000).0.text())
+}
+
+type StemSize = Int where 0 <= it <= 30
+
+test "the printed table says which source the shares are from" (
+  stem_size: StemSize,
+  is_wide: Bool,
+  is_first_above: Bool,
+) {
+  stem = if is_wide { "川".repeat(stem_size) } else { "n".repeat(stem_size) }
+  (first, second) = ("{stem}-seep", "{stem}-bypass")
+  rows = printed_rows(first, second, is_first_above)
+  (first_at, second_at) = if is_first_above { (1, 3) } else { (3, 1) }
+  expect rows[first_at].cells == ["{first} (first source)"]
+  expect rows[second_at].cells == ["{second} (second source)"]
+  expect rows[5].cells == ["Weir"] and rows[6].cells[4] == "25.0%"
+
+  // The heading has room for 18 columns of a name, and a wide character takes two.
+  fits = stem_size * (if is_wide { 2 } else { 1 }) + "-seep".size <= 18
+  expect rows[0].cells[4]
+    == "Share of the water from {if fits { first } else { "the first source" }}"
 }

@@ -79,10 +79,10 @@ test "--mix gives each other sample a share, or the reason that it has none" wit
     )
     expect table_rows(piper("--mix Adit Spring").stdout) == [
       "Date | + meq/L | − meq/L | Imbalance | Share of the water from Adit | Misfit | Sources sampled on",
-      "Adit (source)",
+      "Adit (first source)",
       "1 | 2026-01-10 | 20.000 | 20.000 | 0.00%",
       "2 | 2027-01-01 | 2.000 | 2.000 | 0.00%",
-      "Spring (source)",
+      "Spring (second source)",
       "1 | 2026-01-10 | 2.000 | 2.000 | 0.00%",
       "2 | 2026-06-01 | 2.000 | 2.000 | 0.00%",
       "Weir",
