@@ -15,9 +15,6 @@
 - **Should an ion with an unknown name be refused?** Here it goes to a corner by its charge, so
   bicarbonate under a name such as `ANC` counts as chloride if another ion fills the HCO3 corner.
   Only the axis's label shows it. Requiring the `corner` column would rule that out.
-- **Must a printed figure say which source a share is from?** The table's heading cuts a name of
-  more than 18 characters, so if the sources' names begin alike, only the tooltip and the bar's
-  colour tell. The table could call them the first and second source.
 - **Should other kinds of CSV be read?** Here a file has commas, is UTF-8, and ends its lines in LF
   or CR LF. Semicolons, other encodings and bare CRs are refused, and could be detected.
 
@@ -35,6 +32,7 @@
 7. No sample goes missing: each one is listed, with the reason for any mark or share that it lacks.
 8. Replacing a space in a name by other white space never changes a sample's site, or any share.
 9. No share is given for sources that are too alike, and no other sources are called so.
+10. The printed table, without tooltips or colour, says which source the shares are from.
 
 ## Other rules that a user would notice
 
@@ -59,6 +57,9 @@
 - A share that's outside 0 to 1 by any amount isn't reported, and is never moved into range.
 - If two of a source's samples are equally near, the earlier date wins, and then the file's order.
 - The sources' own samples get no share. A source with no balanced sample is an error.
+- In the table, the sources' names are followed by "(first source)" and "(second source)", in the
+  order of `--mix`. If the first's name is over 18 characters wide, the shares' heading reads "Share
+  of the water from the first source".
 - The legend has room for 12 sites, and the table lists them all. Marks repeat after 40 sites.
 - A name that's too long for its place is cut short, and shown in full as a tooltip.
 - `--out` refuses to replace an input, and saves the whole figure or nothing.

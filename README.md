@@ -82,6 +82,7 @@ misfit rises. A close fit shows that a stream could be such a mixture, and not t
   date order, and no others.
 - The legend pairs each of the first 12 sites with its own name. The table has one row for each
   sample, below its site's name, and a mark there has the same site, number and flag as the diagram's.
+  Each source is marked there as first or second, in the order that the estimates use.
 - A source is all of the named site's balanced samples, and no others. The one that stands for it is
   the nearest in date, and of those that tie, the earliest. Two different sites are accepted as
   sources whenever each has a balanced sample.

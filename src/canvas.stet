@@ -39,8 +39,10 @@ pub fn Pixel.angle_to(self, target: Pixel) -> F64 {
   (target.y - @y).atan2(target.x - @x).to_degrees().round_to(1)
 }
 
+pub fn fits(text: Str, columns: Int) -> Bool { unicode.display_width(text) <= columns }
+
 // The content of a <text> element. What's too long is cut short, and shown in full as a tooltip.
 pub fn fitted(text: Str, columns: Int) -> Html {
-  if unicode.display_width(text) <= columns { return "{text}" }
+  if fits(text, columns) { return "{text}" }
   "{unicode.truncate(text, columns)}<title>{text}</title>"
 }

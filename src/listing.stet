@@ -21,6 +21,13 @@ const sources_x = 810
 
 const bar_width = 190
 
+// A site's part in the mixing, and what follows its name in the table.
+table Role      | label: Str {
+  first_source  | " (first source)"
+  second_source | " (second source)"
+  not_source    | ""
+}
+
 // Returns the table, and the y at which it ends.
 pub fn draw(sites: [Site], tolerance: Percent, mix: Mixing?, top: Int) -> (Html, Int) {
   proved require if mix is some(sources) { sources.tolerance == tolerance }
@@ -32,6 +39,13 @@ pub fn draw(sites: [Site], tolerance: Percent, mix: Mixing?, top: Int) -> (Html,
       and limit == tolerance
       and last draw_site_name(name, _) returned _
       and name == sites[site].name
+  }
+
+  // The sources are called first and second as the estimates have them, and no other site is.
+  claim before draw_row(_, site, _, _) {
+    last draw_site_name(_, role) returned _
+      and (role is :first_source) == (mix is some(sources) and site == sources.first.site)
+      and (role is :second_source) == (mix is some(sources) and site == sources.second.site)
   }
 
   claim every index, site in sites {
@@ -63,9 +77,7 @@ pub fn draw(sites: [Site], tolerance: Percent, mix: Mixing?, top: Int) -> (Html,
 
   var rows: List<Html> = [draw_headings(mix)]
   for index, site in sites {
-    rows.push(
-      draw_site_name(site.name, is_source: mix is some(sources) and sources.is_source(index))
-    )
+    rows.push(draw_site_name(site.name, role_of(index, mix)))
     for at, sample in site.samples {
       invariant every i, done in sites[..index] {
         every j in 0..done.samples.size { has_been_listed(i, j + 1) }
@@ -110,7 +122,14 @@ fn draw_headings(mix: Mixing?) -> Html {
     number_cell(imbalance_x, "Imbalance"),
   ]
   if mix is some(sources) {
-    cells.push(text_cell(note_x, "Share of the water from {canvas.fitted(sources.first.name, 18)}"))
+    // A name that's cut short could be either source's, and a tooltip isn't printed.
+    source: Str = if canvas.fits(sources.first.name, 18) {
+      sources.first.name
+    } else {
+      "the first source"
+    }
+
+    cells.push(text_cell(note_x, "Share of the water from {source}"))
     cells.push(number_cell(misfit_x, "Misfit"))
     cells.push(text_cell(sources_x, "Sources sampled on"))
   }
@@ -118,10 +137,15 @@ fn draw_headings(mix: Mixing?) -> Html {
   "<g class='quiet'>{cells}</g>"
 }
 
-fn draw_site_name(name: Str, is_source: Bool) -> Html {
-  role = if is_source { " (source)" } else { "" }
+fn role_of(site: Size, mix: Mixing?) -> Role {
+  sources = mix else return :not_source
+  if site == sources.first.site { return :first_source }
+  if site == sources.second.site { :second_source } else { :not_source }
+}
+
+fn draw_site_name(name: Str, role: Role) -> Html {
   band: Html = "<rect class='band' x='{margin}' y='-12' width='{width - 2 * margin}' height='24'/>"
-  "{band}<text class='heading' x='{margin + 8}' y='5'>{canvas.fitted(name, 100)}{role}</text>"
+  "{band}<text class='heading' x='{margin + 8}' y='5'>{canvas.fitted(name, 100)}{role.label}</text>"
 }
 
 fn draw_row(sample: Sample, site: Size, number: Int, tolerance: Percent) -> Html {
