@@ -60,3 +60,11 @@ test "the printed table says which source the shares are from" (
   expect rows[0].cells[4]
     == "Share of the water from {if fits { first } else { "the first source" }}"
 }
+
+test "sources whose names differ only after 100 characters can be told apart in print" {
+  stem = "Wheal Margaret mine: outflow of the lower adit 20 m above the settling pond in the Ward "
+    + "Road compound at monitoring point"
+  rows = printed_rows("{stem} north", "{stem} south", is_first_above: true)
+  expect rows[1].cells == ["{stem} north (first source)"]
+  expect rows[3].cells == ["{stem} south (second source)"]
+}
