@@ -68,3 +68,20 @@ test "sources whose names differ only after 100 characters can be told apart in 
   expect rows[1].cells == ["{stem} north (first source)"]
   expect rows[3].cells == ["{stem} south (second source)"]
 }
+
+type LongStem = Int where 40 <= it <= 130
+
+test "however long their names, the sources are never printed alike" (
+  stem_size: LongStem,
+  ending: StemSize,
+  is_wide: Bool,
+) {
+  stem = if is_wide { "川".repeat(stem_size) } else { "n".repeat(stem_size) }
+  names = ["1", "2"].map(digit => "{stem}{digit}{"x".repeat(ending)}")
+  rows = printed_rows(names[0], names[1], is_first_above: true)
+  for at, role in [" (first source)", " (second source)"] {
+    printed = rows[1 + 2 * at].cells[0].strip_suffix(role) else panic("its role follows it")
+    shown = printed.trim_suffix("…")
+    expect names[at].starts_with(shown) and not names[1 - at].starts_with(shown)
+  }
+}

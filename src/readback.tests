@@ -190,6 +190,10 @@ fn bar(row: Str) -> Bar? {
   Bar { filled, colour: attribute(front, "fill") }
 }
 
+fn without_tooltip(element: Str) -> Text {
+  "{element.cut_text("<title>").0}{element.cut_text("</title>").1 else ""}"
+}
+
 // A row of the table. Its cells leave out the mark's number, and `columns` has the x of each.
 pub data Row { y: F64, marks: List<Mark>, cells: List<Text>, columns: List<Text>, bar: Bar? }
 
@@ -199,7 +203,7 @@ pub fn rows(svg: Str) -> List<Row> {
     Row {
       y: place(row).y,
       marks: marks(row),
-      cells: texts.map(text => first_between(text, ">", "<")),
+      cells: texts.map(text => first_between(without_tooltip(text), ">", "<")),
       columns: texts.map(text => attribute(text, "x")),
       bar: bar(row),
     }
