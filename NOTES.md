@@ -61,5 +61,6 @@
   order of `--mix`. If the first's name is over 18 characters wide, the shares' heading reads "Share
   of the water from the first source".
 - The legend has room for 12 sites, and the table lists them all. Marks repeat after 40 sites.
-- A name that's too long for its place is cut short, and shown in full as a tooltip.
+- A name that's too long for its place is cut short, and shown in full as a tooltip. But if that
+  would leave the two sources alike in the table, their names are whole there, and fitted to its width.
 - `--out` refuses to replace an input, and saves the whole figure or nothing.

@@ -1,8 +1,10 @@
 // The table below the diagram, which has a row for every sample.
 import markup
+import unicode
 import ./canvas { Pixel, margin, width }
 import ./mixing { Estimate, Mixing }
 import ./piper
+import ./spelling { name_key }
 import ./survey { Sample, Site }
 import ./symbols
 import ./water { Charge, Percent, Share, Water, percent_text, whole }
@@ -20,6 +22,7 @@ const misfit_x = 780
 const sources_x = 810
 
 const bar_width = 190
+const name_columns = 100
 
 // A site's part in the mixing, and what follows its name in the table.
 table Role      | label: Str {
@@ -37,13 +40,13 @@ pub fn draw(sites: [Site], tolerance: Percent, mix: Mixing?, top: Int) -> (Html,
     site < sites.size
       and sites[site].samples.get(number - 1) == sample
       and limit == tolerance
-      and last draw_site_name(name, _) returned _
+      and last draw_site_name(name, _, _) returned _
       and name == sites[site].name
   }
 
   // The sources are called first and second as the estimates have them, and no other site is.
   claim before draw_row(_, site, _, _) {
-    last draw_site_name(_, role) returned _
+    last draw_site_name(_, role, _) returned _
       and (role is :first_source) == (mix is some(sources) and site == sources.first.site)
       and (role is :second_source) == (mix is some(sources) and site == sources.second.site)
   }
@@ -77,7 +80,7 @@ pub fn draw(sites: [Site], tolerance: Percent, mix: Mixing?, top: Int) -> (Html,
 
   var rows: List<Html> = [draw_headings(mix)]
   for index, site in sites {
-    rows.push(draw_site_name(site.name, role_of(index, mix)))
+    rows.push(draw_site_name(site.name, role_of(index, mix), mix))
     for at, sample in site.samples {
       invariant every i, done in sites[..index] {
         every j in 0..done.samples.size { has_been_listed(i, j + 1) }
@@ -143,9 +146,20 @@ fn role_of(site: Size, mix: Mixing?) -> Role {
   if site == sources.second.site { :second_source } else { :not_source }
 }
 
-fn draw_site_name(name: Str, role: Role) -> Html {
+fn are_alike_if_cut(sources: Mixing) -> Bool {
+  name_key(unicode.truncate(sources.first.name, name_columns))
+    == name_key(unicode.truncate(sources.second.name, name_columns))
+}
+
+fn draw_site_name(name: Str, role: Role, mix: Mixing?) -> Html {
   band: Html = "<rect class='band' x='{margin}' y='-12' width='{width - 2 * margin}' height='24'/>"
-  "{band}<text class='heading' x='{margin + 8}' y='5'>{canvas.fitted(name, 100)}{role.label}</text>"
+  x = margin + 8
+  if role is not :not_source and mix is some(sources) and are_alike_if_cut(sources) {
+    // In print, only the whole name says which source this is, so it's fitted to the band.
+    return "{band}<text class='heading' x='{x}' y='5' textLength='{width - 2 * x}' lengthAdjust='spacingAndGlyphs'>{name}{role.label}</text>"
+  }
+
+  "{band}<text class='heading' x='{x}' y='5'>{canvas.fitted(name, name_columns)}{role.label}</text>"
 }
 
 fn draw_row(sample: Sample, site: Size, number: Int, tolerance: Percent) -> Html {

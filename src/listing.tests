@@ -85,3 +85,12 @@ test "however long their names, the sources are never printed alike" (
     expect names[at].starts_with(shown) and not names[1 - at].starts_with(shown)
   }
 }
+
+test "only sources that would be printed alike are fitted to the page instead of being cut" {
+  stem = "n".repeat(120)
+  names = ["{stem}1", "{stem}2", "3{stem}"]
+  sites = survey_of(names.map(name => "{name},2026-01-01,1,1,1,1,1,1").join("\n")).sites
+  (second, fitted, cut) = each((1, 2, 1), (2, 0, 3))
+  drawn = draw(sites, 5, Mixing(sites, (names[0], names[second]), 5, 10), 1000).0.text()
+  expect drawn.count("textLength='1004'") == fitted and drawn.count("…<title>") == cut
+}
