@@ -2,21 +2,10 @@
 
 ## Open questions about the spec
 
-- **What is a complete sample?** Here it has a value for every ion in the ion table, and some
-  charge of each sign. A blank isn't taken for zero, so one unmeasured trace metal keeps a sample
-  off the diagram.
-- **How large is the tolerance, and how close is a close fit?** The spec gives no numbers. The
-  defaults are 5% and 10%, and each has an option.
-- **Which sample stands for a source that was sampled many times?** Here it's the balanced one
-  nearest in date, however far off that is. An average would hide the change in a seep that's
-  being cleaned up.
-- **Where do iron, aluminium and acid go?** A Piper diagram has no corner for them, but they can
-  carry much of mine water's charge. Here every ion joins a corner, and the axes name them all.
-- **Should an ion with an unknown name be refused?** Here it goes to a corner by its charge, so
-  bicarbonate under a name such as `ANC` counts as chloride if another ion fills the HCO3 corner.
-  Only the axis's label shows it. Requiring the `corner` column would rule that out.
-- **Should other kinds of CSV be read?** Here a file has commas, is UTF-8, and ends its lines in LF
-  or CR LF. Semicolons, other encodings and bare CRs are refused, and could be detected.
+- **Should a share be withheld when the sample would pass for either source?** Sources that are up
+  to twice the misfit limit apart can do this. If they're 16% apart, a sample halfway between them
+  is within 10% of both, so every share fits, and the table says 50.0%. It's shown because those
+  sources aren't too alike.
 
 ## Rules that must always hold
 
@@ -36,10 +25,15 @@
 
 ## Other rules that a user would notice
 
-- Names of sites, ions and columns, and those after `--mix`, match whatever their case and the spaces
-  around them. Inside a name, any run of white space, including tabs, line breaks and non-breaking
-  spaces, matches one space, but `Mainadit` isn't `Main adit`. A site is shown as it was first
-  spelled.
+- Names of sites, ions and columns, and those after `--mix`, match whatever their case and the
+  spaces around them. Inside a name, any run of white space, including tabs, line breaks and
+  non-breaking spaces, matches one space, but `Mainadit` isn't `Main adit`. A site is shown as it
+  was first spelled.
+- A file has commas, is UTF-8, and ends its lines in LF or CR LF. Semicolons, other encodings and
+  bare CRs are refused.
+- Every ion joins a corner, even iron, aluminium and acid, and the axes name them all.
+- An ion with an unknown name goes to a corner by its charge. So bicarbonate under a name such as
+  `ANC` counts as chloride if another ion fills the HCO3 corner, and only the axis's label shows it.
 - A samples column that isn't in the ion table, such as pH, is left out, with a note on standard
   error, unless it has neither a name nor a value. An ion with no column is an error, and so is one
   named `site` or `date`.
@@ -47,20 +41,25 @@
   the run, with its line, even if the sample is incomplete. So does a row with too few or too many
   cells, a repeated column name, or a file with no samples. Rows of empty cells are skipped,
   whatever their width, and even above the header.
-- A sample with no positive ions, or no negative ones, is incomplete.
+- A sample is complete if it has a value for every ion in the ion table, and some charge of each
+  sign. A blank isn't taken for zero, so one unmeasured trace metal keeps a sample off the diagram.
 - A mark's number is the sample's place among its site's dates, counting incomplete ones. Samples
   from one day keep the file's order.
 - Links pass through flagged samples, and over incomplete ones.
-- `--tolerance` and `--max-misfit` are from 0 to 100, with at most two decimal places.
+- `--tolerance` and `--max-misfit` are 5% and 10% by default. They're from 0 to 100, with at most
+  two decimal places.
 - An imbalance or a misfit that's exactly at its limit passes. Both are shown rounded away from 0.
-  They're worked out from charges and shares that are rounded to millionths, which can tip a tie.
+  They, and the sources' difference, are worked out from charges and shares that are rounded to
+  millionths, which can tip an exact tie.
 - A share that's outside 0 to 1 by any amount isn't reported, and is never moved into range.
-- If two of a source's samples are equally near, the earlier date wins, and then the file's order.
+- A source's balanced sample that's nearest in date stands for it, however far off that is. If two
+  are equally near, the earlier date wins, and then the file's order.
 - The sources' own samples get no share. A source with no balanced sample is an error.
 - In the table, the sources' names are followed by "(first source)" and "(second source)", in the
   order of `--mix`. If the first's name is over 18 characters wide, the shares' heading reads "Share
   of the water from the first source".
 - The legend has room for 12 sites, and the table lists them all. Marks repeat after 40 sites.
 - A name that's too long for its place is cut short, and shown in full as a tooltip. But if that
-  would leave the two sources alike in the table, their names are whole there, and fitted to its width.
+  would leave the two sources alike in the table, their names are whole there, and fitted to its
+  width.
 - `--out` refuses to replace an input, and saves the whole figure or nothing.

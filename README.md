@@ -15,7 +15,7 @@ doesn't balance, and winter road salt spoils the fit at the bridge.
 | Option | Meaning |
 |-|-|
 | `--ions FILE` | The ion table, which is required. |
-| `--mix SITE SITE` | The two sources. Each other sample gets the share that's from the first. |
+| `--mix SITE SITE` | The two sources. Each other sample gets the share that's from the first. The table says which is first. |
 | `--tolerance PERCENT` | The largest imbalance that isn't flagged. 5 by default. |
 | `--max-misfit PERCENT` | The largest misfit that still gives a share. 10 by default. It also sets how different the sources must be. |
 | `--title TEXT` | The figure's heading. |
@@ -43,13 +43,15 @@ Calcium, HCO3, CO3, HSO4 and alkalinity are known by their formulas or English n
 words, as in `Total alkalinity`. Every other name goes by its charge, so check the axes' labels.
 
 In choosing a corner, everything from a name's first `(`, or from the word `as` in any letter case,
-is ignored. So `Nitrate as CaCO3` goes with Cl, and `Mg (Ca-corrected)` with Mg. That part is ignored
-even where it's what names the ion, so `Hardness (Ca)` needs the `corner` column. The whole name
-still finds the ion's column and labels its axis.
+is ignored. So `Nitrate as CaCO3` goes with Cl, and `Mg (Ca-corrected)` with Mg. That part is
+ignored even where it's what names the ion, so `Hardness (Ca)` needs the `corner` column. The whole
+name still finds the ion's column and labels its axis.
 
 The **samples** have the columns `site` and `date` (such as `2026-03-14`), and one for each ion, in
 mg/L. A value such as `<0.1` counts as 0. A blank means "not measured", which makes the sample
 incomplete: it's listed, but not plotted.
+
+Names match in any letter case, and any run of white space inside one matches a single space.
 
 ## The method
 
@@ -82,7 +84,7 @@ misfit rises. A close fit shows that a stream could be such a mixture, and not t
   date order, and no others.
 - The legend pairs each of the first 12 sites with its own name. The table has one row for each
   sample, below its site's name, and a mark there has the same site, number and flag as the diagram's.
-  Each source is marked there as first or second, in the order that the estimates use.
+  Each source's name is drawn with its role, first or second, in the order of the estimates.
 - A source is all of the named site's balanced samples, and no others. The one that stands for it is
   the nearest in date, and of those that tie, the earliest. Two different sites are accepted as
   sources whenever each has a balanced sample.
@@ -96,8 +98,8 @@ misfit rises. A close fit shows that a stream could be such a mixture, and not t
 
 **Where the proofs stop.** They cover calls that return, so they don't rule out a crash. They begin
 after the CSV has been split into rows and cells. They end at the calls that draw a mark, a link, a
-legend entry, a row or a share: they show that each is made with the right values, but not what SVG
-it writes, or that this ends up in the file.
+legend entry, a site's name, a row or a share: they show that each is made with the right values,
+but not what SVG it writes, or that this ends up in the file.
 
 **Only tested:**
 
@@ -105,8 +107,8 @@ it writes, or that this ends up in the file.
   each row under its site and date, and that a row with all of its values counts as complete.
 - Converting mg/L to charge, and choosing an ion's corner.
 - Turning a point into pixels, and a site into a colour and a shape.
-- The axes, arrows, key and mixing lines, the table's words, numbers and bars, and putting the SVG
-  together and saving it.
+- The axes, arrows, key and mixing lines, the table's words, numbers and bars, cutting long names
+  short, and putting the SVG together and saving it.
 
 The tests read finished figures back and compare them with a separate model, on random surveys of
 up to 13 ions and 20 sites, with repeated dates, blanks and flagged samples. They also run 30,000
