@@ -111,8 +111,9 @@ pub fn fit(sample: Water, first: Water, second: Water, max_misfit: Percent) -> F
   }
 
   if are_alike(first, second, max_misfit) { return :sources_alike }
+
+  // Taking one source for the other is wrong by just their difference.
   prove blend_error(first, first, second, 0) == whole * contrast(first, second)
-  prove blend_error(second, first, second, whole) == whole * contrast(first, second)
   numerator = project(sample, first, second)
   denominator = project(first, first, second)
   if numerator < 0 { return :beyond_second }

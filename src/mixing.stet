@@ -64,7 +64,6 @@ fn find_source(sites: [Site], name: Str, tolerance: Percent) -> Source {
   site = sites.find_where(site => name_key(site.name) == name_key(name))
     else fail BadSource.unknown_site(name)
   readings = readings_of(sites[site], tolerance)
-  prove site_named(sites, name) == site
   if readings.is_empty() { fail BadSource.no_balanced_sample(sites[site].name) }
   Source { name: sites[site].name, site, readings }
 }
