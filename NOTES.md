@@ -2,10 +2,7 @@
 
 ## Open questions about the spec
 
-- **Should a share be withheld when the sample would pass for either source?** Sources that are up
-  to twice the misfit limit apart can do this. If they're 16% apart, a sample halfway between them
-  is within 10% of both, so every share fits, and the table says 50.0%. It's shown because those
-  sources aren't too alike.
+None.
 
 ## Rules that must always hold
 
@@ -16,17 +13,21 @@
 4. A mark is where the sample's shares of charge put it, and the diamond's is projected from the
    other two.
 5. A mixing share is reported only when it's between zero and one, and blending the sources in
-   that share comes close to the sample.
+   that share comes close to the sample in the ions that are fitted.
 6. A site's samples are linked in date order, and never to another site's.
 7. No sample goes missing: each one is listed, with the reason for any mark or share that it lacks.
 8. Replacing a space in a name by other white space never changes a sample's site, or any share.
 9. No share is given for sources that are too alike, and no other sources are called so.
 10. The printed table, without tooltips or colour, says which source the shares are from.
+11. An ion that isn't a tracer never changes a share, so long as the same samples stay complete and
+    balanced.
+12. Changes are given exactly where a share is, and each is the sample minus that share's blend.
+13. The CSV and the figure's table agree on every sample, number and reason.
 
 ## Other rules that a user would notice
 
-- Names of sites, ions and columns, and those after `--mix`, match whatever their case and the
-  spaces around them. Inside a name, any run of white space, including tabs, line breaks and
+- Names of sites, ions and columns, and those after `--mix` and `--tracer`, match whatever their case
+  and the spaces around them. Inside a name, any run of white space, including tabs, line breaks and
   non-breaking spaces, matches one space, but `Mainadit` isn't `Main adit`. A site is shown as it
   was first spelled.
 - A file has commas, is UTF-8, and ends its lines in LF or CR LF. Semicolons, other encodings and
@@ -52,6 +53,15 @@
   They, and the sources' difference, are worked out from charges and shares that are rounded to
   millionths, which can tip an exact tie.
 - A share that's outside 0 to 1 by any amount isn't reported, and is never moved into range.
+- A sample that would pass for either source keeps its share, so long as the sources aren't too
+  alike. If they're 16% apart, a sample halfway between them is within 10% of both, and gets 50.0%.
+- The tracers' order doesn't matter, and a repeat counts once. Fewer than two different names, or
+  `--tracer` without `--mix`, exits with 2 before any file is read. A name that isn't in the ion
+  table exits with 1.
+- A sample with no charge in any tracer gets "No share: it has none of the tracers", and no misfit.
+  Of the fit's reasons, only "too alike" comes before that one.
+- With `--tracer`, the figure names every tracer just above its table, in the ion table's order and
+  spelling. No name is cut short there, and the list takes as many lines as it needs.
 - A source's balanced sample that's nearest in date stands for it, however far off that is. If two
   are equally near, the earlier date wins, and then the file's order.
 - The sources' own samples get no share. A source with no balanced sample is an error.
@@ -62,4 +72,9 @@
 - A name that's too long for its place is cut short, and shown in full as a tooltip. But if that
   would leave the two sources alike in the table, their names are whole there, and fitted to its
   width.
-- `--out` refuses to replace an input, and saves the whole figure or nothing.
+- The CSV's lines end in LF, and a cell is quoted only if it holds a comma, a quote or a line break.
+  No text is cut short, and a cell that doesn't apply is empty.
+- If two fitted ions are equally far from the blend, the earlier in the ion table is `worst_ion`.
+- A change is worked out from the file's own mg/L and the share to a millionth. It's rounded to
+  three decimals, and is never `-0.000`.
+- `--out` refuses to replace an input, and saves the whole figure or CSV, or nothing.
