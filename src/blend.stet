@@ -2,7 +2,9 @@
 //
 // The fit uses each ion's charge per litre, and not its share on the diagram. Only concentrations
 // mix in proportion to volume: a little strong seepage moves a mark most of the way.
-import ./water { Hundredths, Percent, Share, Water, whole }
+//
+// Here a water is just those charges, in the ion table's order. An ion that isn't fitted has 0.
+import ./water { Charge, Hundredths, Percent, Share, whole }
 
 // Sources that differ by no more than the misfit limit can't be told apart, so any share would fit.
 // For that purpose, the limit is held between these percentages of the stronger one's charge.
@@ -17,58 +19,65 @@ pub type Fit =
   | beyond_first   // The best share is above 1.
   | beyond_second  // The best share is below 0.
   | sources_alike
+  | no_tracers  // The sample has no charge in any ion that's fitted.
 
 // The rule, in exact arithmetic. The code below calls none of this.
 
-spec fn level(sample: Water, ion: Int) -> Int {
-  if 0 <= ion < sample.solutes.size { sample.solutes[ion].charge } else { 0 }
+spec fn level(sample: [Charge], ion: Int) -> Int {
+  if 0 <= ion < sample.size { sample[ion] } else { 0 }
 }
 
 // The least-squares share is `lean(sample, first, second) / lean(first, first, second)`.
-spec fn lean(sample: Water, first: Water, second: Water) -> Int {
-  range_list(0, second.solutes.size).sum(ion => {
+spec fn lean(sample: [Charge], first: [Charge], second: [Charge]) -> Int {
+  range_list(0, second.size).sum(ion => {
     (level(sample, ion) - level(second, ion)) * (level(first, ion) - level(second, ion))
   })
 }
 
-spec fn contrast(first: Water, second: Water) -> Int {
-  range_list(0, first.solutes.size).sum(ion => (level(first, ion) - level(second, ion)).abs())
+spec fn contrast(first: [Charge], second: [Charge]) -> Int {
+  range_list(0, first.size).sum(ion => (level(first, ion) - level(second, ion)).abs())
 }
 
 // They differ by at most this percentage of the stronger one's charge.
-spec fn are_within(first: Water, second: Water, limit: Percent) -> Bool {
-  contrast(first, second) * 10_000 <= limit.units * max(first.total(), second.total())
+spec fn are_within(first: [Charge], second: [Charge], limit: Percent) -> Bool {
+  contrast(first, second) * 10_000 <= limit.units * max(first.sum(), second.sum())
 }
 
-spec fn are_too_alike(first: Water, second: Water, max_misfit: Percent) -> Bool {
+spec fn are_too_alike(first: [Charge], second: [Charge], max_misfit: Percent) -> Bool {
   are_within(first, second, 5)
     or (are_within(first, second, max_misfit) and are_within(first, second, 25))
 }
 
 // How far one ion of the sample is from a blend with this share, in millionths of a Charge.
-spec fn ion_error(sample: Water, first: Water, second: Water, share: Int, ion: Int) -> Int {
+spec fn ion_error(
+  sample: [Charge],
+  first: [Charge],
+  second: [Charge],
+  share: Int,
+  ion: Int,
+) -> Int {
   blended = share * level(first, ion) + (whole - share) * level(second, ion)
   (blended - whole * level(sample, ion)).abs()
 }
 
-spec fn blend_error(sample: Water, first: Water, second: Water, share: Int) -> Int {
-  range_list(0, sample.solutes.size).sum(ion => ion_error(sample, first, second, share, ion))
+spec fn blend_error(sample: [Charge], first: [Charge], second: [Charge], share: Int) -> Int {
+  range_list(0, sample.size).sum(ion => ion_error(sample, first, second, share, ion))
 }
 
 pub spec fn is_close_blend(
-  sample: Water,
-  first: Water,
-  second: Water,
+  sample: [Charge],
+  first: [Charge],
+  second: [Charge],
   share: Int,
   limit: Percent,
 ) -> Bool {
   0 <= share <= whole
-    and blend_error(sample, first, second, share) * 10_000 <= limit.units * whole * sample.total()
+    and blend_error(sample, first, second, share) * 10_000 <= limit.units * whole * sample.sum()
 }
 
 // The three waters have to come from the same ion table.
-pub fn fit(sample: Water, first: Water, second: Water, max_misfit: Percent) -> Fit {
-  require sample.solutes.size == first.solutes.size == second.solutes.size
+pub fn fit(sample: [Charge], first: [Charge], second: [Charge], max_misfit: Percent) -> Fit {
+  require sample.size == first.size == second.size
 
   spec toward = lean(sample, first, second)
   spec span = lean(first, first, second)
@@ -101,6 +110,8 @@ pub fn fit(sample: Water, first: Water, second: Water, max_misfit: Percent) -> F
   }
 
   claim (result is :sources_alike) == are_too_alike(first, second, max_misfit)
+  claim (result is :no_tracers)
+    == (sample.sum() == 0 and not are_too_alike(first, second, max_misfit))
   claim if result is :beyond_first { toward > span }
   claim if result is :beyond_second { toward < 0 }
 
@@ -111,6 +122,7 @@ pub fn fit(sample: Water, first: Water, second: Water, max_misfit: Percent) -> F
   }
 
   if are_alike(first, second, max_misfit) { return :sources_alike }
+  if sample.sum() == 0 { return :no_tracers }
 
   // Taking one source for the other is wrong by just their difference.
   prove blend_error(first, first, second, 0) == whole * contrast(first, second)
@@ -123,44 +135,39 @@ pub fn fit(sample: Water, first: Water, second: Water, max_misfit: Percent) -> F
   if misfit <= max_misfit { :close(share, misfit) } else { :poor(misfit) }
 }
 
-fn are_alike(first: Water, second: Water, max_misfit: Percent) -> Bool {
-  require first.solutes.size == second.solutes.size
+fn are_alike(first: [Charge], second: [Charge], max_misfit: Percent) -> Bool {
+  require first.size == second.size
 
   claim result == are_too_alike(first, second, max_misfit)
 
   var difference = 0
-  for ion, solute in first.solutes {
-    difference += (solute.charge - second.solutes[ion].charge).abs()
-  }
+  for ion, charge in first { difference += (charge - second[ion]).abs() }
 
   limit = max_misfit.clamp(least_contrast, ample_contrast)
-  difference * 10_000 <= limit.units * max(first.total(), second.total())
+  difference * 10_000 <= limit.units * max(first.sum(), second.sum())
 }
 
-fn project(sample: Water, first: Water, second: Water) -> i128 {
+fn project(sample: [Charge], first: [Charge], second: [Charge]) -> i128 {
   claim result == lean(sample, first, second)
 
   var sum: i128 = 0
-  for ion, base in second.solutes {
-    sum += i128(sample.solutes[ion].charge - base.charge)
-      * (first.solutes[ion].charge - base.charge)
-  }
+  for ion, base in second { sum += i128(sample[ion] - base) * (first[ion] - base) }
 
   sum
 }
 
 // It's rounded up, so that a poor fit never seems to be just within the limit.
-fn misfit_of(sample: Water, first: Water, second: Water, share: Share) -> Hundredths {
+fn misfit_of(sample: [Charge], first: [Charge], second: [Charge], share: Share) -> Hundredths {
   spec error = blend_error(sample, first, second, share) * 10_000
-  claim (result.units - 1) * whole * sample.total() < error <= result.units * whole * sample.total()
+  claim (result.units - 1) * whole * sample.sum() < error <= result.units * whole * sample.sum()
 
   var sum = 0
-  for ion, solute in sample.solutes {
+  for ion, charge in sample {
     invariant sum == range_list(0, ion).sum(done => ion_error(sample, first, second, share, done))
 
-    blended = share * first.solutes[ion].charge + (whole - share) * second.solutes[ion].charge
-    sum += (blended - whole * solute.charge).abs()
+    blended = share * first[ion] + (whole - share) * second[ion]
+    sum += (blended - whole * charge).abs()
   }
 
-  Hundredths.units(sum.ceil_div(sample.total() * (whole / 10_000)))
+  Hundredths.units(sum.ceil_div(sample.sum() * (whole / 10_000)))
 }

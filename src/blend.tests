@@ -1,10 +1,8 @@
-import ./fixtures { water_of }
+const seep: List<Charge> = [8000, 10_000, 2000, 0, 19_000, 1000]
+const spring: List<Charge> = [1400, 400, 200, 1600, 200, 200]
 
-const seep: List<Int> = [8000, 10_000, 2000, 0, 19_000, 1000]
-const spring: List<Int> = [1400, 400, 200, 1600, 200, 200]
-
-fn fit_of(charges: [Int], max_misfit: Percent = 10) -> Fit {
-  fit(water_of(charges), water_of(seep), water_of(spring), max_misfit)
+fn fit_of(charges: [Charge], max_misfit: Percent = 10) -> Fit {
+  fit(charges, seep, spring, max_misfit)
 }
 
 expect fit_of([3050, 2800, 650, 1200, 4900, 400]) == :close(250_000, 0)
@@ -20,23 +18,37 @@ test "a share just outside the range isn't reported, however close the fit" {
 }
 
 test "a third source spoils the fit" {
-  salted = [3050, 2800, 3650, 1200, 4900, 3400]
+  salted: List<Charge> = [3050, 2800, 3650, 1200, 4900, 3400]
   expect fit_of(salted) is :poor(misfit) and 30 < misfit < 40
 }
 
 test "a misfit that's exactly at the limit is close" {
-  first = water_of([200, 0, 0, 0, 200, 0])
-  second = water_of([100, 0, 0, 0, 100, 0])
-  sample = water_of([135, 0, 15, 0, 135, 15])
+  first: List<Charge> = [200, 0, 0, 0, 200, 0]
+  second: List<Charge> = [100, 0, 0, 0, 100, 0]
+  sample: List<Charge> = [135, 0, 15, 0, 135, 15]
   expect fit(sample, first, second, 10) == :close(350_000, 10)
   expect fit(sample, first, second, 9.99) == :poor(10)
 }
 
 test "sources that can't be told apart give no share" {
-  first = water_of([100, 0, 0, 0, 100, 0])
+  first: List<Charge> = [100, 0, 0, 0, 100, 0]
   expect fit(first, first, first, 10) == :sources_alike
-  expect fit(first, first, water_of([95, 0, 0, 0, 95, 0]), 10) == :sources_alike
-  expect fit(first, first, water_of([95, 0, 0, 0, 94, 0]), 5) == :close(whole, 0)
+  expect fit(first, first, [95, 0, 0, 0, 95, 0], 10) == :sources_alike
+  expect fit(first, first, [95, 0, 0, 0, 94, 0], 5) == :close(whole, 0)
+}
+
+test "a sample with none of the tracers has no share, unless the sources are too alike to say" {
+  nothing: List<Charge> = [0, 0, 0, 0, 0, 0]
+  expect fit(nothing, seep, spring, 100) == :no_tracers
+  expect fit(nothing, spring, seep, 100) == :no_tracers
+  expect fit(nothing, seep, nothing, 100) == :no_tracers
+  expect fit(nothing, seep, seep, 100) == :sources_alike
+  expect fit(nothing, nothing, nothing, 100) == :sources_alike
+}
+
+test "a source needn't have any of the tracers" {
+  expect fit([10, 0, 30], [40, 0, 120], [0, 0, 0], 0) == :close(250_000, 0)
+  expect fit([10, 0, 30], [0, 0, 0], [0, 0, 0], 0) == :sources_alike
 }
 
 // A misfit limit, and the largest difference in 20,000 at which sources are too alike under it.
@@ -52,9 +64,9 @@ const alike_up_to: List<(Percent, Int)> = [
 
 test "sources are too alike up to the misfit limit, which counts as 5% to 25%" {
   (limit, gap) = alike_up_to[each(0..alike_up_to.size)]
-  strong = water_of([10_000, 0, 0, 0, 10_000, 0])
-  near = water_of([10_000 - gap / 2, 0, 0, 0, 10_000 - gap / 2, 0])
-  apart = water_of([10_000 - gap / 2, 0, 0, 0, 9999 - gap / 2, 0])
+  strong: List<Charge> = [10_000, 0, 0, 0, 10_000, 0]
+  near: List<Charge> = [10_000 - gap / 2, 0, 0, 0, 10_000 - gap / 2, 0]
+  apart: List<Charge> = [10_000 - gap / 2, 0, 0, 0, 9999 - gap / 2, 0]
   expect fit(strong, strong, near, limit) == :sources_alike
   expect fit(strong, near, strong, limit) == :sources_alike
   expect fit(strong, strong, apart, limit) == :close(whole, 0)
@@ -63,7 +75,7 @@ test "sources are too alike up to the misfit limit, which counts as 5% to 25%" {
 
 test "the strongest and the weakest waters don't overflow" {
   most = water.max_charge - 1
-  waters = [[most, 0, 0, 1, 0, 0], [0, 1, 0, 0, most, 0], [0, 0, 1, 0, 0, 1]].map(c => water_of(c))
+  waters: List<List<Charge>> = [[most, 0, 0, 1, 0, 0], [0, 1, 0, 0, most, 0], [0, 0, 1, 0, 0, 1]]
   (sample, first, second) = (each(0..3), each(0..3), each(0..3))
   result = fit(waters[sample], waters[first], waters[second], 0)
   expect (result is :close(_, _)) == (first != second and (sample == first or sample == second))
@@ -73,9 +85,10 @@ type Whole = Int where 0 <= it <= 100
 
 test "a true blend gives back its share" (a: [u16; 6], b: [u16; 6], percent: Whole) {
   // The first source has far more sulfate, so the two are never alike.
-  first = List.filled_by(6, i => 100 * (Int(a[i]) + if i == 4 { 200_000 } else { 1 }))
-  second = List.filled_by(6, i => 100 * (Int(b[i]) + 1))
-  mixed = water_of(List.filled_by(6, i => (percent * first[i] + (100 - percent) * second[i]) / 100))
-  expect fit(mixed, water_of(first), water_of(second), 0) == :close(percent * 10_000, 0)
-  expect fit(mixed, water_of(second), water_of(first), 0) == :close(whole - percent * 10_000, 0)
+  first: List<Charge> = List.filled_by(6, i => 100 * (Int(a[i]) + if i == 4 { 200_000 } else { 1 }))
+  second: List<Charge> = List.filled_by(6, i => 100 * (Int(b[i]) + 1))
+  mixed: List<Charge> =
+    List.filled_by(6, i => (percent * first[i] + (100 - percent) * second[i]) / 100)
+  expect fit(mixed, first, second, 0) == :close(percent * 10_000, 0)
+  expect fit(mixed, second, first, 0) == :close(whole - percent * 10_000, 0)
 }

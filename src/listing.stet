@@ -219,11 +219,12 @@ fn draw_estimate(estimate: Estimate, colour: Str) -> Html {
     :beyond_first => no_share("it would be above 100%")
     :beyond_second => no_share("it would be below 0%")
     :sources_alike => no_share("the sources are too alike")
+    :no_tracers => no_share("it has none of the tracers")
   }
 
   misfit: Html = match estimate.fit {
     :close(_, percent) | :poor(percent) => number_cell(misfit_x, "{percent}%")
-    :beyond_first | :beyond_second | :sources_alike => ""
+    :beyond_first | :beyond_second | :sources_alike | :no_tracers => ""
   }
 
   dates = "{estimate.first.date} and {estimate.second.date}"

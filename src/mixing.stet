@@ -3,6 +3,7 @@ import time { Date }
 import ./blend { Fit, is_close_blend }
 import ./spelling { name_key }
 import ./survey { Sample, Site }
+import ./tracers { Tracers }
 import ./water { Percent, Water }
 
 // A sample that's complete and balanced.
@@ -101,6 +102,7 @@ pub type Mixing {
   pub readonly second: Source,
   pub readonly tolerance: Percent,
   pub readonly max_misfit: Percent,
+  pub readonly tracers: Tracers,
 }
   claim @first.site != @second.site
   claim every reading in @first.readings { reading.water.is_balanced(@tolerance) }
@@ -111,13 +113,14 @@ pub fn Mixing.new(
   names: (Text, Text),
   tolerance: Percent,
   max_misfit: Percent,
+  tracers: Tracers = :every_ion,
 ) -> Mixing {
   claim succeeds
     == (can_be_source(sites, names.0, tolerance)
       and can_be_source(sites, names.1, tolerance)
       and site_named(sites, names.0) != site_named(sites, names.1))
   claim if succeeds {
-    result.tolerance == tolerance and result.max_misfit == max_misfit
+    result.tolerance == tolerance and result.max_misfit == max_misfit and result.tracers == tracers
   }
 
   claim if succeeds {
@@ -128,7 +131,7 @@ pub fn Mixing.new(
   first = find_source(sites, names.0, tolerance)
   second = find_source(sites, names.1, tolerance)
   if first.site == second.site { fail BadSource.same_site }
-  Mixing { first, second, tolerance, max_misfit }
+  Mixing { first, second, tolerance, max_misfit, tracers }
 }
 
 pub fn Mixing.is_source(self, site: Size) -> Bool { site == @first.site or site == @second.site }
@@ -146,16 +149,33 @@ pub fn Mixing.estimate(self, sample: Sample) -> Estimate? {
   claim if result is some(found) and sample.analysis is :complete(water) {
     found.first == @first.nearest(sample.date)
       and found.second == @second.nearest(sample.date)
-      and found.fit == blend.fit(water, found.first.water, found.second.water, @max_misfit)
+      and found.fit == blend.fit(
+        @tracers.charges_in(water),
+        @tracers.charges_in(found.first.water),
+        @tracers.charges_in(found.second.water),
+        @max_misfit,
+      )
   }
 
   claim if result is some(found) and found.fit is :close(share, _) {
     sample.analysis is :complete(water)
-      and is_close_blend(water, found.first.water, found.second.water, share, @max_misfit)
+      and is_close_blend(
+        @tracers.charges_in(water),
+        @tracers.charges_in(found.first.water),
+        @tracers.charges_in(found.second.water),
+        share,
+        @max_misfit,
+      )
   }
 
   reading = try reading_of(sample, @tolerance)
   first = @first.nearest(sample.date)
   second = @second.nearest(sample.date)
-  Estimate { fit: blend.fit(reading.water, first.water, second.water, @max_misfit), first, second }
+  fit = blend.fit(
+    @tracers.charges_in(reading.water),
+    @tracers.charges_in(first.water),
+    @tracers.charges_in(second.water),
+    @max_misfit,
+  )
+  Estimate { fit, first, second }
 }

@@ -1,4 +1,5 @@
-import ./fixtures { survey_of }
+import ./fixtures { survey_of, unit_ions }
+import ./ions
 
 const spring = "Spring,2026-01-01,1,0,0,1,0,0\n"
 
@@ -12,6 +13,16 @@ test "a seep that has weakened is compared as it was at the time" {
   adit = "Adit,2026-01-01,0,20,0,0,20,0\nAdit,2027-01-01,0,10,0,0,10,0\n"
   expect estimate_of("Weir,2026-02-01,0.75,5,0,0.75,5,0\n{adit}{spring}")?.fit == :close(250_000, 0)
   expect estimate_of("Weir,2026-12-01,0.5,5,0,0.5,5,0\n{adit}{spring}")?.fit == :close(500_000, 0)
+}
+
+test "ions that have reacted spoil the fit, unless they're left out of it" {
+  sites =
+    survey_of("Weir,2026-01-01,0.75,1.75,0,0,2.5,0\nAdit,2026-01-01,0,10,0,0,10,0\n{spring}").sites
+  unreactive = tracers.find(ions.parse(unit_ions), ["Ca", "SO4"])
+  weir = sites[0].samples[0]
+  expect Mixing(sites, ("Adit", "Spring"), 5, 10).estimate(weir)?.fit is some(:poor(_))
+  expect Mixing(sites, ("Adit", "Spring"), 5, 10, unreactive).estimate(weir)?.fit
+    == :close(250_000, 0)
 }
 
 test "a flagged or incomplete sample gets no estimate" {
