@@ -1,10 +1,12 @@
 // Checks that the parts of a finished figure agree with the model, and with each other.
+import random
 import ./figure { Figure }
 import ./ions
 import ./mixing { Mixing }
-import ./model { Survey, Visit, random_survey, sources }
+import ./model { Survey, Visit, either_survey, random_survey, sources, traced_survey }
 import ./readback { Spot, Symbol, are_at, number }
 import ./survey
+import ./tracers
 import ./water { Hundredths, Percent }
 
 const roles: [Str; 2] = [" (first source)", " (second source)"]
@@ -17,7 +19,14 @@ fn figure_of(given: Survey, is_mixed: Bool) -> Text {
   tolerance = percent(given.tolerance)
   var mix: Mixing? = none
   if is_mixed {
-    mix = Mixing(found.sites, (sources[0], sources[1]), tolerance, percent(given.max_misfit))
+    fitted = tracers.find(ion_table, given.tracers)
+    mix = Mixing(
+      found.sites,
+      (sources[0], sources[1]),
+      tolerance,
+      percent(given.max_misfit),
+      fitted,
+    )
   }
 
   Figure { title: "Test", ions: ion_table, survey: found, tolerance, mix }.svg()
@@ -26,7 +35,7 @@ fn figure_of(given: Survey, is_mixed: Bool) -> Text {
 fn svg_of(given: Survey) -> Text { figure_of(given, is_mixed: given.can_mix()) }
 
 test "each complete sample has three marks where the model puts them" (seed: u32) {
-  given = random_survey(seed)
+  given = either_survey(seed)
   svg = svg_of(given)
   plotted = readback.plotted(svg)
   var next = 0
@@ -138,7 +147,7 @@ test "a link has an arrow to the later sample, unless the marks would hide it" (
 }
 
 test "each share is the model's, and its bar shows the same" (seed: u32) {
-  given = random_survey(seed)
+  given = either_survey(seed)
   if not given.can_mix() {
     expect figure_of(given, is_mixed: true) fails :unknown_site(_) | :no_balanced_sample(_)
     return
@@ -183,8 +192,35 @@ test "each share is the model's, and its bar shows the same" (seed: u32) {
   expect next == rows.size
 }
 
-test "a mixing line joins each pair of source samples that an estimate used" (seed: u32) {
+fn table_of(given: Survey) -> List<List<Text>> {
+  readback.rows(svg_of(given)).map(row => row.cells)
+}
+
+test "naming every ion as a tracer gives the same table as naming none" (seed: u32) {
   given = random_survey(seed)
+  expect table_of(Survey { ..given, tracers: given.ions.reversed().map(ion => ion.name) })
+    == table_of(given)
+}
+
+test "an ion that isn't a tracer never changes a share" (seed: u32) {
+  given = traced_survey(seed)
+  var changed = copy given, rng = random.new(seed)
+  for edit visit in changed.visits {
+    for at, ion in given.ions {
+      if given.tracers.has(ion.name) { continue }
+      var other = visit
+      other.levels[at] = rng.below(2 * visit.levels[at] + 500)
+      if given.is_flagged(other) == given.is_flagged(visit) { visit = other }
+    }
+  }
+
+  // The first four cells are the date, the charges and the imbalance.
+  expect table_of(changed).map(cells => copy cells[min(4, cells.size)..])
+    == table_of(given).map(cells => copy cells[min(4, cells.size)..])
+}
+
+test "a mixing line joins each pair of source samples that an estimate used" (seed: u32) {
+  given = either_survey(seed)
   if not given.can_mix() {
     expect not svg_of(given).contains("class='mixing'")
     return
@@ -290,4 +326,11 @@ test "the random surveys have the awkward cases in them" {
   reasons = estimates.map(found => if found.verdict is :withheld(reason) { reason } else { "" })
   expect Set.of(reasons).size == 5  // A share, and each of the four reasons for none.
   expect mixed.size > 30
+}
+
+test "the random surveys with tracers have shares, and every reason for none" {
+  mixed = List.filled_by(200, seed => traced_survey(u32(seed))).filter(given => given.can_mix())
+  estimates = mixed.flat_map(given => given.visits.filter_map(visit => given.estimate(visit)))
+  reasons = estimates.map(found => if found.verdict is :withheld(reason) { reason } else { "" })
+  expect Set.of(reasons).size == 6
 }

@@ -6,7 +6,9 @@ import ./figure { Figure }
 import ./ions
 import ./mixing { BadSource, Mixing }
 import ./sheet { Mistake }
+import ./spelling { name_key }
 import ./survey
+import ./tracers
 import ./water { Percent }
 
 // Draws a Piper diagram of water samples, as SVG.
@@ -18,7 +20,13 @@ data Options {
   tolerance: Percent = 5,  // flag a sample whose charges differ by more than this % of their sum
   mix: (Text, Text)?,  // estimate each other sample's share from the first of these two sites
   max_misfit: Percent = 10,  // report a share only if the blend is within this % of the sample
+  tracers: List<Text>,  // fit shares on just these ions, which mustn't react: give it once for each
 }
+  where tracers.is_empty() or mix is not none, "--tracer needs --mix",
+    count_different(tracers) != 1,
+    "--tracer needs at least two different ions, since one can't test a fit"
+
+fn count_different(names: [Text]) -> Int { Set.of(names.map(name => name_key(name))).size }
 
 Options is cli.Cli {
   samples as "SAMPLES",
@@ -26,7 +34,8 @@ Options is cli.Cli {
   out as "-o --out FILE",
   tolerance as "--tolerance PERCENT",
   mix as "--mix SITE SITE",
-  max_misfit as "--max-misfit PERCENT"
+  max_misfit as "--max-misfit PERCENT",
+  tracers as "--tracer ION"
 }
 
 table Trouble | exit_code: u8 {
@@ -90,7 +99,11 @@ fn run(options: Options) {
 
   var mix: Mixing? = none
   if options.mix is some(names) {
-    mix = Mixing(found.sites, names, options.tolerance, options.max_misfit) catch e {
+    fitted = tracers.find(ion_table, options.tracers) catch e {
+      fail Failure { trouble: :bad_data, message: "--tracer: no ion is named '{e.name}'" }
+    }
+
+    mix = Mixing(found.sites, names, options.tolerance, options.max_misfit, fitted) catch e {
       fail bad_source(e)
     }
   }

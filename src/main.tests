@@ -287,3 +287,48 @@ test "the table says whose share it shows, though the sources' names begin alike
     ]
   })
 }
+
+const iron_ions =
+  "ion,mass,charge\nCa,40,2\nMg,24,2\nNa,23,1\nFe,56,2\nHCO3,61,-1\nSO4,96,-2\nCl,35.5,-1\n"
+
+const iron_header = "site,date,Ca,Mg,Na,Fe,HCO3,SO4,Cl\n"
+
+// The weir is a quarter adit water, but has lost all of its iron and half of its bicarbonate.
+const reacted_rows = """
+  Adit,2026-01-10,160,60,46,168,0,960,35.5
+  Upstream,2026-01-10,60,12,23,<0.1,244,24,17.75
+  Weir,2026-01-10,85,24,28.75,<0.1,91.5,258,22.1875
+  """
+
+test "--tracer gives a share where other ions have reacted, and moves no mark" with scenarios {
+  with_tool(() => {
+    write_inputs(iron_ions, iron_header + reacted_rows)
+    plain = piper("--mix Adit Upstream").stdout
+    expect readback.rows(plain)[6].cells[4] == "No share: the fit is poor"
+    expect piper("--mix Adit Upstream --tracer cl --tracer SO4 --tracer Mg -o out.svg")
+      == CommandResult {}
+    svg = scenarios.read_file("out.svg") else panic("it was saved")
+    expect table_rows(svg).last()
+      == "1 | 2026-01-10 | 7.500 | 7.500 | 0.00% | 25.0% | 0.00% | 2026-01-10 and 2026-01-10"
+    expect readback.marks(svg) == readback.marks(plain)
+  })
+}
+
+test "--tracer needs --mix, and two different ions from the table" with scenarios {
+  with_tool(() => {
+    write_inputs(iron_ions, iron_header + reacted_rows)
+    (options, complaint) = each(
+      ("--tracer SO4 --tracer Cl", "--tracer needs --mix"),
+      ("--mix Adit Upstream --tracer SO4", "--tracer needs at least two different ions"),
+      (
+        "--mix Adit Upstream --tracer SO4 --tracer so4",
+        "--tracer needs at least two different ions",
+      ),
+      ("--mix Adit Upstream --tracer Bromide", "--tracer needs at least two different ions"),
+    )
+    result = piper(options)
+    expect result.exit_code == 2 and result.stdout == "" and result.stderr.contains(complaint)
+    expect piper("--mix Adit Upstream --tracer SO4 --tracer Bromide")
+      == refusal(1, "--tracer: no ion is named 'Bromide'")
+  })
+}

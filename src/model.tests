@@ -26,7 +26,14 @@ const known_ions: List<Ion> = [
 // A row of the samples file. Each ion's level is in µeq/L, and `blank` is one that's not measured.
 pub data Visit { site: Text, date: Date, levels: List<Int>, blank: Int? }
 
-pub data Survey { ions: List<Ion>, visits: List<Visit>, tolerance: Int, max_misfit: Int }
+// `tracers` has the names that are given after --tracer.
+pub data Survey {
+  ions: List<Ion>,
+  visits: List<Visit>,
+  tolerance: Int,
+  max_misfit: Int,
+  tracers: List<Text> = [],
+}
 
 pub const sources: [Str; 2] = ["Site 0", "Site 1"]
 
@@ -77,6 +84,20 @@ pub fn random_survey(seed: u32) -> Survey {
   }
 
   Survey { ions, visits, tolerance: 2 + rng.below(6), max_misfit: 8 + rng.below(9) }
+}
+
+// The same survey, with two or more tracers in no order. It's often just two.
+pub fn traced_survey(seed: u32) -> Survey {
+  var given = random_survey(seed), rng = random.new(seed)
+  given.tracers = given.ions.map(ion => ion.name)
+  rng.shuffle(edit given.tracers)
+  given.tracers.truncate(if rng.below(2) == 0 { 2 } else { 2 + rng.below(given.ions.size - 1) })
+  given
+}
+
+// A test that calls this runs with tracers, and again without.
+pub fn either_survey(seed: u32) -> Survey {
+  if each(false, true) { traced_survey(seed) } else { random_survey(seed) }
 }
 
 pub fn Survey.ion_file(self) -> Text {
@@ -189,9 +210,16 @@ pub data Estimate { verdict: Verdict, misfit: Int?, first: Visit, second: Visit 
 pub fn Survey.estimate(self, visit: Visit) -> Estimate? {
   if sources.has(visit.site) or not @is_balanced(visit) { return none }
   (first, second) = (@stand_in(sources[0], visit.date), @stand_in(sources[1], visit.date))
-  (verdict, misfit) = @fit(visit.levels, first.levels, second.levels)
+  (verdict, misfit) = @fit(@fitted_levels(visit), @fitted_levels(first), @fitted_levels(second))
   Estimate { verdict, misfit, first, second }
 }
+
+// The places in the ion table of the ions that are fitted.
+pub fn Survey.fitted(self) -> List<Int> {
+  List.filled_by(@ions.size, i => i).filter(i => @tracers.is_empty() or @tracers.has(@ions[i].name))
+}
+
+fn Survey.fitted_levels(self, visit: Visit) -> List<Int> { @fitted().map(ion => visit.levels[ion]) }
 
 fn differences(a: [Int], b: [Int]) -> List<Int> { List.filled_by(a.size, i => (a[i] - b[i]).abs()) }
 
@@ -202,6 +230,8 @@ fn Survey.fit(self, sample: [Int], first: [Int], second: [Int]) -> (Verdict, Int
   if 100 * differences(first, second).sum() <= limit * max(first.sum(), second.sum()) {
     return (:withheld("the sources are too alike"), none)
   }
+
+  if sample.all(level => level == 0) { return (:withheld("it has none of the tracers"), none) }
 
   // By the law of cosines, the nearest blend is this far along from the second source.
   span = squared_distance(first, second)
