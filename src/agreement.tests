@@ -196,6 +196,27 @@ fn table_of(given: Survey) -> List<List<Text>> {
   readback.rows(svg_of(given)).map(row => row.cells)
 }
 
+test "the tracers are named between the diagram and the table, in the ion table's order" (
+  seed: u32,
+) {
+  given = either_survey(seed)
+  svg = svg_of(given)
+  if given.tracers.is_empty() or not given.can_mix() {
+    expect not svg.contains("fitted on")
+    return
+  }
+
+  lines = readback.caption(svg)
+  expect lines.map(line => line.1).join(" ")
+    == "Shares are fitted on {given.fitted().map(ion => given.ions[ion].name).join(", ")}"
+
+  heights = [950.0]
+    + lines.map(line => line.0)
+    + readback.rows(svg).map(row => row.y)
+    + [readback.page_height(svg)]
+  for at in 1..heights.size { expect heights[at] - heights[at - 1] >= 24.0 }
+}
+
 test "naming every ion as a tracer gives the same table as naming none" (seed: u32) {
   given = random_survey(seed)
   expect table_of(Survey { ..given, tracers: given.ions.reversed().map(ion => ion.name) })

@@ -1,6 +1,7 @@
 // Puts the whole SVG file together.
 import markup
 import ./canvas { margin, width }
+import ./caption
 import ./frame
 import ./ions { Ion }
 import ./legend
@@ -30,7 +31,9 @@ pub fn Figure.svg(self) -> Text {
     sites == @survey.sites and tolerance == @tolerance and mix == @mix
   }
 
-  (rows, bottom) = listing.draw(@survey.sites, @tolerance, @mix, canvas.base_line + 100)
+  tracer_names = if @mix is some(mix) { mix.tracers.names(@ions) } else { [] }
+  (fitted_on, table_top) = caption.draw(tracer_names, canvas.base_line + 100)
+  (rows, bottom) = listing.draw(@survey.sites, @tolerance, @mix, table_top)
   height = bottom + margin
   var mixing_lines: Html = ""
   if @mix is some(mix) {
@@ -50,7 +53,7 @@ pub fn Figure.svg(self) -> Text {
     {mixing_lines}
     {plot.draw_tracks(@survey.sites)}
     {plot.draw_samples(@survey.sites, @tolerance)}
-    {rows}
+    {fitted_on}{rows}
     </svg>
 
     """

@@ -311,6 +311,7 @@ test "--tracer gives a share where other ions have reacted, and moves no mark" w
     expect table_rows(svg).last()
       == "1 | 2026-01-10 | 7.500 | 7.500 | 0.00% | 25.0% | 0.00% | 2026-01-10 and 2026-01-10"
     expect readback.marks(svg) == readback.marks(plain)
+    expect readback.caption(svg) == [(1000.0, "Shares are fitted on Mg, SO4, Cl")]
   })
 }
 

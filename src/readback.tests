@@ -214,3 +214,10 @@ pub fn page_height(svg: Str) -> F64 {
   expect attribute(svg, "viewBox") == "0 0 {attribute(svg, "width")} {attribute(svg, "height")}"
   number(attribute(svg, "height"))
 }
+
+// The y and the words of each line that names the tracers.
+pub fn caption(svg: Str) -> List<(F64, Text)> {
+  lines = svg.cut_text("<g class='row'").0.lines()
+  start = lines.find_where(line => line.contains(">Shares are fitted on")) else return []
+  lines[start..].map(line => (number(attribute(line, "y")), words(line)))
+}

@@ -48,3 +48,13 @@ pub fn Tracers.charges_in(self, water: Water) -> List<Charge> {
 
   List.filled_by(water.solutes.size, ion => if @has(ion) { water.solutes[ion].charge } else { 0 })
 }
+
+// The ions that were named as tracers, in the ion table's order and spelling.
+pub fn Tracers.names(self, ions: [Ion]) -> List<Text> {
+  var names = List<Text>()
+  for at, ion in ions {
+    if self is :named(_) and @has(at) { names.push(ion.name) }
+  }
+
+  names
+}
