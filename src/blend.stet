@@ -21,6 +21,13 @@ pub type Fit =
   | sources_alike
   | no_tracers  // The sample has no charge in any ion that's fitted.
 
+pub fn Fit.misfit(self) -> Hundredths? {
+  match self {
+    :close(_, misfit) | :poor(misfit) => misfit
+    :beyond_first | :beyond_second | :sources_alike | :no_tracers => none
+  }
+}
+
 // The rule, in exact arithmetic. The code below calls none of this.
 
 spec fn level(sample: [Charge], ion: Int) -> Int {

@@ -7,7 +7,8 @@ import ./piper
 import ./spelling { name_key }
 import ./survey { Sample, Site }
 import ./symbols
-import ./water { Charge, Percent, Share, Water, percent_text, whole }
+import ./water { Percent, Share, Water, whole }
+import ./wording { milliequivalents }
 
 const row_height = 28
 
@@ -180,16 +181,8 @@ fn draw_row(sample: Sample, site: Size, number: Int, tolerance: Percent) -> Html
   }
 
   cells.push(text_cell(date_x, "{sample.date.text()}"))
-  match sample.analysis {
-    :incomplete(reason) => cells.push(warning("Incomplete, so not plotted: {reason}"))
-    :complete(measured) => {
-      cells.push(draw_charges(measured))
-      if not measured.is_balanced(tolerance) {
-        cells.push(warning("Flagged: its charges disagree by more than {percent_text(tolerance)}"))
-      }
-    }
-  }
-
+  if sample.analysis is :complete(measured) { cells.push(draw_charges(measured)) }
+  if wording.warning(sample, tolerance) is some(message) { cells.push(warning(message)) }
   Html.join(cells)
 }
 
@@ -206,33 +199,21 @@ fn draw_charges(measured: Water) -> Html {
   ])
 }
 
-fn milliequivalents(charge: Charge) -> Text { (F64(charge) / 1e6).to_fixed(3) }
-
 fn draw_estimate(estimate: Estimate, colour: Str) -> Html {
   // A share is shown for a close fit and no other, and it's that fit's share.
   claim before draw_share(shown, _) { estimate.fit is :close(share, _) and shown == share }
   claim if succeeds { (draw_share called) == (estimate.fit is :close(_, _)) }
 
-  verdict: Html = match estimate.fit {
-    :close(share, _) => draw_share(share, colour)
-    :poor(_) => no_share("the fit is poor")
-    :beyond_first => no_share("it would be above 100%")
-    :beyond_second => no_share("it would be below 0%")
-    :sources_alike => no_share("the sources are too alike")
-    :no_tracers => no_share("it has none of the tracers")
+  var cells = List<Html>()
+  if estimate.fit is :close(share, _) { cells.push(draw_share(share, colour)) }
+  if wording.no_share(estimate.fit) is some(reason) {
+    cells.push("<text class='quiet' x='{note_x}' y='4'>{reason}</text>")
   }
 
-  misfit: Html = match estimate.fit {
-    :close(_, percent) | :poor(percent) => number_cell(misfit_x, "{percent}%")
-    :beyond_first | :beyond_second | :sources_alike | :no_tracers => ""
-  }
-
+  if estimate.fit.misfit() is some(misfit) { cells.push(number_cell(misfit_x, "{misfit}%")) }
   dates = "{estimate.first.date} and {estimate.second.date}"
-  Html.join([verdict, misfit, text_cell(sources_x, "{dates}")])
-}
-
-fn no_share(reason: Str) -> Html {
-  "<text class='quiet' x='{note_x}' y='4'>No share: {reason}</text>"
+  cells.push(text_cell(sources_x, "{dates}"))
+  Html.join(cells)
 }
 
 fn draw_share(share: Share, colour: Str) -> Html {
@@ -244,9 +225,4 @@ fn draw_share(share: Share, colour: Str) -> Html {
   ])
 }
 
-// A trace of strong seepage matters, so a share near either end isn't rounded to 0% or 100%.
-fn share_text(share: Share) -> Text {
-  from_end = min(share, whole - share)
-  places = if from_end == 0 or from_end >= 10_000 { 1 } else { 5 - from_end.ilog10() }
-  "{(F64(share) * 100.0 / F64(whole)).to_fixed(min(places, 4))}%"
-}
+fn share_text(share: Share) -> Text { "{wording.percentage(share)}%" }

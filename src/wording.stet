@@ -1,0 +1,34 @@
+// The words and numbers that the table gives for a sample, apart from how they're laid out.
+import ./blend { Fit }
+import ./survey { Sample }
+import ./water { Charge, Percent, Share, percent_text, whole }
+
+pub fn warning(sample: Sample, tolerance: Percent) -> Text? {
+  claim (result is none)
+    == (sample.analysis is :complete(measured) and measured.is_balanced(tolerance))
+
+  match sample.analysis {
+    :incomplete(reason) => "Incomplete, so not plotted: {reason}"
+    :complete(measured) if measured.is_balanced(tolerance) => none
+    :complete(_) => "Flagged: its charges disagree by more than {percent_text(tolerance)}"
+  }
+}
+
+// Says why the fit gives no share, or returns none if it gives one.
+pub table no_share(fit: Fit) -> Str? {
+  :close(_, _)   => none
+  :poor(_)       => "No share: the fit is poor"
+  :beyond_first  => "No share: it would be above 100%"
+  :beyond_second => "No share: it would be below 0%"
+  :sources_alike => "No share: the sources are too alike"
+  :no_tracers    => "No share: it has none of the tracers"
+}
+
+pub fn milliequivalents(charge: Charge) -> Text { (F64(charge) / 1e6).to_fixed(3) }
+
+// A trace of strong seepage matters, so a share near either end isn't rounded to 0% or 100%.
+pub fn percentage(share: Share) -> Text {
+  from_end = min(share, whole - share)
+  places = if from_end == 0 or from_end >= 10_000 { 1 } else { 5 - from_end.ilog10() }
+  (F64(share) * 100.0 / F64(whole)).to_fixed(min(places, 4))
+}
