@@ -1,7 +1,8 @@
-// The command: it reads the options and the files, and writes the figure.
+// The command: it reads the options and the files, and writes the figure or the CSV.
 import cli
 import io
 import system
+import ./export
 import ./figure { Figure }
 import ./ions
 import ./mixing { BadSource, Mixing }
@@ -15,7 +16,8 @@ import ./water { Percent }
 data Options {
   samples: cli.File,  // CSV with the columns site and date, and each ion in mg/L
   ions: cli.File,  // CSV with the columns ion, mass and charge
-  out: cli.File?,  // save the SVG here instead of printing it
+  out: cli.File?,  // save the SVG or the CSV here instead of printing it
+  csv: Bool,  // write the table as CSV instead of the figure
   title: Text = "Piper diagram",  // the figure's heading
   tolerance: Percent = 5,  // flag a sample whose charges differ by more than this % of their sum
   mix: (Text, Text)?,  // estimate each other sample's share from the first of these two sites
@@ -108,16 +110,21 @@ fn run(options: Options) {
     }
   }
 
-  svg = Figure {
-    title: options.title,
-    ions: ion_table,
-    survey: found,
-    tolerance: options.tolerance,
-    mix,
-  }.svg()
+  output = if options.csv {
+    export.table_csv(found.sites, options.tolerance)
+  } else {
+    Figure {
+      title: options.title,
+      ions: ion_table,
+      survey: found,
+      tolerance: options.tolerance,
+      mix,
+    }.svg()
+  }
 
-  io.save_or_print(options.out?.path(), add => add(svg)) catch e {
-    fail Failure { trouble: :lost_output, message: "couldn't write the figure: {e.unquoted()}" }
+  io.save_or_print(options.out?.path(), add => add(output)) catch e {
+    what = if options.csv { "the CSV" } else { "the figure" }
+    fail Failure { trouble: :lost_output, message: "couldn't write {what}: {e.unquoted()}" }
   }
 }
 

@@ -327,9 +327,52 @@ test "--tracer needs --mix, and two different ions from the table" with scenario
       ),
       ("--mix Adit Upstream --tracer Bromide", "--tracer needs at least two different ions"),
     )
-    result = piper(options)
+    format = each("", "--csv")
+    result = piper("{options} {format}")
     expect result.exit_code == 2 and result.stdout == "" and result.stderr.contains(complaint)
-    expect piper("--mix Adit Upstream --tracer SO4 --tracer Bromide")
+    expect piper("--mix Adit Upstream --tracer SO4 --tracer Bromide {format}")
       == refusal(1, "--tracer: no ion is named 'Bromide'")
+  })
+}
+
+const csv_header = "site,number,date,positive_meq_l,negative_meq_l,imbalance_pct,note"
+
+// Compares what --csv gives with the whole of these lines, as it's printed and as it's saved.
+fn expect_csv(options: Str, lines: [Str]) {
+  expected = lines.join("\n") + "\n"
+  expect piper("{options} --csv") == CommandResult { stdout: expected }
+  expect piper("{options} --csv -o out.csv") == CommandResult {}
+  expect scenarios.read_file("out.csv") == expected
+}
+
+test "--csv lists every sample in the table's order, with its number and its warning"
+    with scenarios {
+  with_tool(() => {
+    write_inputs(
+      iron_ions,
+      iron_header
+        + [
+          `"Weir, ""old"" gauge",2026-03-01,80,24,46,0,183,144,35.5`,
+          `Seep,2026-01-10,60,12,23,0,244,28.8,17.75`,
+          `"Weir, ""old"" gauge",2026-02-01,80,,46,,183,144,35.5`,
+          `"WEIR, ""old"" gauge",2026-01-10,80,24,34.5,0,183,144,35.5`,
+        ].join("\n"),
+    )
+    expect_csv("", [
+      csv_header,
+      `"Weir, ""old"" gauge",1,2026-01-10,7.500,7.000,3.45,`,
+      `"Weir, ""old"" gauge",2,2026-02-01,,,,"Incomplete, so not plotted: no value for Mg, Fe"`,
+      `"Weir, ""old"" gauge",3,2026-03-01,8.000,7.000,6.67,Flagged: its charges disagree by more than 5%`,
+      `Seep,1,2026-01-10,5.000,5.100,-1.00,`,
+    ])
+  })
+}
+
+test "the CSV never replaces an input, and one that can't be saved is an error" with scenarios {
+  with_tool(() => {
+    expect piper("--csv -o {each("in.csv", "./ions.csv")}")
+      == refusal(2, "--out is one of the inputs")
+    result = piper("--csv -o missing/out.csv")
+    expect result.exit_code == 3 and result.stderr.starts_with("piper: couldn't write the CSV: ")
   })
 }
