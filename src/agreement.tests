@@ -1,5 +1,7 @@
 // Checks that the parts of a finished figure agree with the model, and with each other.
+import csv
 import random
+import ./export
 import ./figure { Figure }
 import ./ions
 import ./mixing { Mixing }
@@ -13,7 +15,7 @@ const roles: [Str; 2] = [" (first source)", " (second source)"]
 
 fn percent(amount: Int) -> Percent { Hundredths.units(100 * amount) }
 
-fn figure_of(given: Survey, is_mixed: Bool) -> Text {
+fn contents_of(given: Survey, is_mixed: Bool) -> Figure {
   ion_table = ions.parse(given.ion_file())
   found = survey.parse(given.sample_file(), ion_table)
   tolerance = percent(given.tolerance)
@@ -29,7 +31,14 @@ fn figure_of(given: Survey, is_mixed: Bool) -> Text {
     )
   }
 
-  Figure { title: "Test", ions: ion_table, survey: found, tolerance, mix }.svg()
+  Figure { title: "Test", ions: ion_table, survey: found, tolerance, mix }
+}
+
+fn figure_of(given: Survey, is_mixed: Bool) -> Text { contents_of(given, is_mixed).svg() }
+
+fn csv_of(given: Survey, is_mixed: Bool) -> List<List<Text>> {
+  shown = contents_of(given, is_mixed)
+  csv.rows(export.table_csv(shown.ions, shown.survey.sites, shown.tolerance, shown.mix), ',')
 }
 
 fn svg_of(given: Survey) -> Text { figure_of(given, is_mixed: given.can_mix()) }
@@ -354,4 +363,53 @@ test "the random surveys with tracers have shares, and every reason for none" {
   estimates = mixed.flat_map(given => given.visits.filter_map(visit => given.estimate(visit)))
   reasons = estimates.map(found => if found.verdict is :withheld(reason) { reason } else { "" })
   expect Set.of(reasons).size == 6
+}
+
+// What the figure's table should say of a row of the CSV.
+fn as_in_figure(row: [Text]) -> List<Text> {
+  var cells: List<Text> = [row[2], row[3], row[4]]
+  if row[5] != "" {
+    cells.push("{if number(row[5]) > 0.0 { "+" } else { "" }}{row[5]}%")
+  }
+
+  cells.push(row[6])
+  if row.size > 7 {
+    cells += row[8..10].filter(cell => cell != "").map(cell => "{cell}%")
+    if row[11] != "" or row[12] != "" { cells.push("{row[11]} and {row[12]}") }
+  }
+
+  cells.filter(cell => cell != "")
+}
+
+test "the CSV and the figure's table agree on every sample, number and reason" (seed: u32) {
+  given = either_survey(seed)
+  is_mixed = each(false, true) and given.can_mix()
+  lines = csv_of(given, is_mixed)
+  var next = 1, heading = "", place = 0
+  for row in readback.rows(figure_of(given, is_mixed))[1..] {
+    if row.cells.size == 1 {
+      heading = row.cells[0]
+      place = 0
+      continue
+    }
+
+    line = lines[next]
+    next += 1
+    place += 1
+    expect line.size == lines[0].size and (line.size > 7) == is_mixed
+    expect heading
+      == if is_mixed and line[7] != "" { "{line[0]} ({line[7]} source)" } else { line[0] }
+    expect line[1] == "{place}" and row.marks.all(mark => mark.number == line[1])
+    expect as_in_figure(line) == row.cells
+  }
+
+  expect next == lines.size
+}
+
+test "the worst ion is the model's" (seed: u32) {
+  given = either_survey(seed)
+  if not given.can_mix() { return }
+  visits = given.sites().flat_map(site => given.history(site))
+  expect csv_of(given, is_mixed: true)[1..].map(line => line[10])
+    == visits.map(visit => given.estimate(visit)?.worst_ion else "")
 }

@@ -15,7 +15,7 @@ const ample_contrast: Percent = 25  // A loose limit still gives shares for an a
 // from the sample, summed over the ions, as a percentage of the sample's charge.
 pub type Fit =
   | close(share: Share, misfit: Hundredths)
-  | poor(misfit: Hundredths)
+  | poor(best_share: Share, misfit: Hundredths)
   | beyond_first   // The best share is above 1.
   | beyond_second  // The best share is below 0.
   | sources_alike
@@ -23,7 +23,7 @@ pub type Fit =
 
 pub fn Fit.misfit(self) -> Hundredths? {
   match self {
-    :close(_, misfit) | :poor(misfit) => misfit
+    :close(_, misfit) | :poor(_, misfit) => misfit
     :beyond_first | :beyond_second | :sources_alike | :no_tracers => none
   }
 }
@@ -102,18 +102,15 @@ pub fn fit(sample: [Charge], first: [Charge], second: [Charge], max_misfit: Perc
     misfit <= max_misfit and misfit == misfit_of(sample, first, second, share)
   }
 
-  claim if result is :poor(misfit) { misfit > max_misfit }
+  claim if result is :poor(share, misfit) {
+    misfit > max_misfit and misfit == misfit_of(sample, first, second, share)
+  }
 
   // A share is withheld only for the reason that's given.
-  claim if result is :poor(_) {
+  claim if result is :poor(share, _) {
     span > 0
-      and not is_close_blend(
-        sample,
-        first,
-        second,
-        (2 * toward * whole + span) / (2 * span),
-        max_misfit,
-      )
+      and share == (2 * toward * whole + span) / (2 * span)
+      and not is_close_blend(sample, first, second, share, max_misfit)
   }
 
   claim (result is :sources_alike) == are_too_alike(first, second, max_misfit)
@@ -139,7 +136,7 @@ pub fn fit(sample: [Charge], first: [Charge], second: [Charge], max_misfit: Perc
   if numerator > denominator { return :beyond_first }
   share = Int((2 * numerator * whole + denominator) / (2 * denominator))
   misfit = misfit_of(sample, first, second, share)
-  if misfit <= max_misfit { :close(share, misfit) } else { :poor(misfit) }
+  if misfit <= max_misfit { :close(share, misfit) } else { :poor(share, misfit) }
 }
 
 fn are_alike(first: [Charge], second: [Charge], max_misfit: Percent) -> Bool {
@@ -172,9 +169,45 @@ fn misfit_of(sample: [Charge], first: [Charge], second: [Charge], share: Share) 
   for ion, charge in sample {
     invariant sum == range_list(0, ion).sum(done => ion_error(sample, first, second, share, done))
 
-    blended = share * first[ion] + (whole - share) * second[ion]
-    sum += (blended - whole * charge).abs()
+    sum += gap(charge, first[ion], second[ion], share)
   }
 
   Hundredths.units(sum.ceil_div(sample.sum() * (whole / 10_000)))
+}
+
+// The ion that's furthest from the blend, or none if the sample is exactly that blend.
+pub fn worst_ion(sample: [Charge], first: [Charge], second: [Charge], share: Share) -> Size? {
+  require sample.size == first.size == second.size
+
+  claim (result is none) == (blend_error(sample, first, second, share) == 0)
+
+  // A tie goes to the earlier ion.
+  claim if result is some(worst) {
+    worst < sample.size
+      and ion_error(sample, first, second, share, worst) > 0
+      and (every ion in 0..worst {
+        ion_error(sample, first, second, share, ion)
+          < ion_error(sample, first, second, share, worst)
+      })
+      and every ion in worst..sample.size {
+        ion_error(sample, first, second, share, ion)
+          <= ion_error(sample, first, second, share, worst)
+      }
+  }
+
+  var worst: Size? = none, widest = 0
+  for ion, charge in sample {
+    distance = gap(charge, first[ion], second[ion], share)
+    if distance > widest {
+      worst = ion
+      widest = distance
+    }
+  }
+
+  worst
+}
+
+// How far one ion is from the blend, in millionths of a Charge.
+fn gap(sample: Charge, first: Charge, second: Charge, share: Share) -> Int {
+  (share * first + (whole - share) * second - whole * sample).abs()
 }

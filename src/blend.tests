@@ -19,7 +19,7 @@ test "a share just outside the range isn't reported, however close the fit" {
 
 test "a third source spoils the fit" {
   salted: List<Charge> = [3050, 2800, 3650, 1200, 4900, 3400]
-  expect fit_of(salted) is :poor(misfit) and 30 < misfit < 40
+  expect fit_of(salted) is :poor(_, misfit) and 30 < misfit < 40
 }
 
 test "a misfit that's exactly at the limit is close" {
@@ -27,7 +27,7 @@ test "a misfit that's exactly at the limit is close" {
   second: List<Charge> = [100, 0, 0, 0, 100, 0]
   sample: List<Charge> = [135, 0, 15, 0, 135, 15]
   expect fit(sample, first, second, 10) == :close(350_000, 10)
-  expect fit(sample, first, second, 9.99) == :poor(10)
+  expect fit(sample, first, second, 9.99) == :poor(350_000, 10)
 }
 
 test "sources that can't be told apart give no share" {
@@ -79,6 +79,13 @@ test "the strongest and the weakest waters don't overflow" {
   (sample, first, second) = (each(0..3), each(0..3), each(0..3))
   result = fit(waters[sample], waters[first], waters[second], 0)
   expect (result is :close(_, _)) == (first != second and (sample == first or sample == second))
+}
+
+test "the worst ion is the furthest above or below the blend, and the earlier of two that tie" {
+  expect worst_ion([21, 17, 22], [30, 30, 30], [10, 10, 10], 500_000) == 1
+  expect worst_ion([21, 18, 23], [30, 30, 30], [10, 10, 10], 500_000) == 2
+  expect worst_ion([20, 18, 22], [30, 30, 30], [10, 10, 10], 500_000) == 1
+  expect worst_ion([15, 15, 15], [30, 30, 30], [10, 10, 10], 250_000) is none
 }
 
 type Whole = Int where 0 <= it <= 100

@@ -1,22 +1,53 @@
 // The table as CSV, with the same words and numbers as the figure's.
+import ./ions { Ion }
+import ./mixing { Estimate, Mixing }
 import ./survey { Sample, Site }
 import ./water { Percent }
-import ./wording { milliequivalents }
+import ./wording { milliequivalents, role_of }
 
-const sample_headings = "site,number,date,positive_meq_l,negative_meq_l,imbalance_pct,note"
+const sample_headings: List<Text> = [
+  "site", "number", "date", "positive_meq_l", "negative_meq_l", "imbalance_pct", "note",
+]
 
-pub fn table_csv(sites: [Site], tolerance: Percent) -> Text {
-  var text = "{sample_headings}\n"
-  for site in sites {
+const mixing_headings: List<Text> = [
+  "source", "share_pct", "misfit_pct", "worst_ion", "first_date", "second_date",
+]
+
+pub fn table_csv(ions: [Ion], sites: [Site], tolerance: Percent, mix: Mixing?) -> Text {
+  // A sample that's listed as flagged is also one that the estimates leave out.
+  proved require if mix is some(sources) { sources.tolerance == tolerance }
+
+  headings = if mix is none { sample_headings } else { sample_headings + mixing_headings }
+  var text = line(headings)
+  for index, site in sites {
     for at, sample in site.samples {
-      text.add(line(sample_cells(site.name, at + 1, sample, tolerance)))
+      estimate = if mix is some(sources) and not sources.is_source(index) {
+        sources.estimate(sample)
+      } else {
+        none
+      }
+
+      var cells = sample_cells(site.name, at + 1, sample, tolerance, estimate)
+      if mix is some(sources) {
+        cells.push(role_of(index, mix).cell)
+        if estimate is some(found) { cells += estimate_cells(found, sources, ions) }
+      }
+
+      cells.grow_to(headings.size, "")
+      text.add(line(cells))
     }
   }
 
   text
 }
 
-fn sample_cells(site: Str, number: Int, sample: Sample, tolerance: Percent) -> List<Text> {
+fn sample_cells(
+  site: Str,
+  number: Int,
+  sample: Sample,
+  tolerance: Percent,
+  estimate: Estimate?,
+) -> List<Text> {
   var cells: List<Text> = [site, "{number}", sample.date.text()]
   cells += if sample.analysis is :complete(measured) {
     [
@@ -28,8 +59,25 @@ fn sample_cells(site: Str, number: Int, sample: Sample, tolerance: Percent) -> L
     ["", "", ""]
   }
 
-  cells.push(wording.warning(sample, tolerance) else "")
+  // A sample that has an estimate has no warning.
+  note: Text? = if estimate is some(found) {
+    wording.no_share(found.fit)
+  } else {
+    wording.warning(sample, tolerance)
+  }
+
+  cells.push(note else "")
   cells
+}
+
+fn estimate_cells(estimate: Estimate, mix: Mixing, ions: [Ion]) -> List<Text> {
+  [
+    if estimate.fit is :close(share, _) { wording.percentage(share) } else { "" },
+    if estimate.fit.misfit() is some(misfit) { "{misfit}" } else { "" },
+    if mix.worst_ion(estimate) is some(ion) { ions[ion].name } else { "" },
+    estimate.first.date.text(),
+    estimate.second.date.text(),
+  ]
 }
 
 // `csv.Writer` won't do, since it also quotes a cell that begins with a byte-order mark.

@@ -16,6 +16,6 @@ test "a long name or note isn't cut short" {
   reason = "no value for {"Fe ".repeat(100)}"
   sample = survey_of("Weir,2026-01-01,1,1,1,1,1,1").sites[0].samples[0]
   site = Site(name, [Sample { ..sample, analysis: :incomplete(reason) }])
-  expect csv.rows(table_csv([site], 5), ',')[1]
+  expect csv.rows(table_csv([], [site], 5, none), ',')[1]
     == [name, "1", "2026-01-01", "", "", "", "Incomplete, so not plotted: {reason}"]
 }

@@ -8,7 +8,7 @@ import ./spelling { name_key }
 import ./survey { Sample, Site }
 import ./symbols
 import ./water { Percent, Share, Water, whole }
-import ./wording { milliequivalents }
+import ./wording { Role, milliequivalents, role_of }
 
 const row_height = 28
 
@@ -24,13 +24,6 @@ const sources_x = 810
 
 const bar_width = 190
 const name_columns = 100
-
-// A site's part in the mixing, and what follows its name in the table.
-table Role      | label: Str {
-  first_source  | " (first source)"
-  second_source | " (second source)"
-  not_source    | ""
-}
 
 // Returns the table, and the y at which it ends.
 pub fn draw(sites: [Site], tolerance: Percent, mix: Mixing?, top: Int) -> (Html, Int) {
@@ -139,12 +132,6 @@ fn draw_headings(mix: Mixing?) -> Html {
   }
 
   "<g class='quiet'>{cells}</g>"
-}
-
-fn role_of(site: Size, mix: Mixing?) -> Role {
-  sources = mix else return :not_source
-  if site == sources.first.site { return :first_source }
-  if site == sources.second.site { :second_source } else { :not_source }
 }
 
 fn are_alike_if_cut(sources: Mixing) -> Bool {

@@ -111,7 +111,7 @@ fn run(options: Options) {
   }
 
   output = if options.csv {
-    export.table_csv(found.sites, options.tolerance)
+    export.table_csv(ion_table, found.sites, options.tolerance, mix)
   } else {
     Figure {
       title: options.title,

@@ -136,8 +136,8 @@ pub fn Mixing.new(
 
 pub fn Mixing.is_source(self, site: Size) -> Bool { site == @first.site or site == @second.site }
 
-// A fit, and the readings that stood for the two sources in it.
-pub data Estimate { fit: Fit, first: Reading, second: Reading }
+// A sample's fit, and the readings that stood for the two sources in it.
+pub data Estimate { fit: Fit, sample: Water, first: Reading, second: Reading }
 
 pub fn Mixing.estimate(self, sample: Sample) -> Estimate? {
   claim (result is not none)
@@ -147,7 +147,8 @@ pub fn Mixing.estimate(self, sample: Sample) -> Estimate? {
   }
 
   claim if result is some(found) and sample.analysis is :complete(water) {
-    found.first == @first.nearest(sample.date)
+    found.sample == water
+      and found.first == @first.nearest(sample.date)
       and found.second == @second.nearest(sample.date)
       and found.fit == blend.fit(
         @tracers.charges_in(water),
@@ -177,5 +178,18 @@ pub fn Mixing.estimate(self, sample: Sample) -> Estimate? {
     @tracers.charges_in(second.water),
     @max_misfit,
   )
-  Estimate { fit, first, second }
+  Estimate { fit, sample: reading.water, first, second }
+}
+
+// The place in the ion table of the fitted ion that's furthest from the blend, if there's a misfit.
+pub fn Mixing.worst_ion(self, estimate: Estimate) -> Size? {
+  claim if result is some(ion) { @tracers.has(ion) }
+
+  :close(share, _) | :poor(share, _) = estimate.fit else return none
+  blend.worst_ion(
+    @tracers.charges_in(estimate.sample),
+    @tracers.charges_in(estimate.first.water),
+    @tracers.charges_in(estimate.second.water),
+    share,
+  )
 }

@@ -20,7 +20,7 @@ test "ions that have reacted spoil the fit, unless they're left out of it" {
     survey_of("Weir,2026-01-01,0.75,1.75,0,0,2.5,0\nAdit,2026-01-01,0,10,0,0,10,0\n{spring}").sites
   unreactive = tracers.find(ions.parse(unit_ions), ["Ca", "SO4"])
   weir = sites[0].samples[0]
-  expect Mixing(sites, ("Adit", "Spring"), 5, 10).estimate(weir)?.fit is some(:poor(_))
+  expect Mixing(sites, ("Adit", "Spring"), 5, 10).estimate(weir)?.fit is some(:poor(_, _))
   expect Mixing(sites, ("Adit", "Spring"), 5, 10, unreactive).estimate(weir)?.fit
     == :close(250_000, 0)
 }

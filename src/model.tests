@@ -205,13 +205,25 @@ fn Survey.stand_in(self, site: Str, date: Date) -> Visit {
 
 // The share is in percent, and the misfit in hundredths of a percent.
 pub type Verdict = share(F64) | withheld(reason: Text)
-pub data Estimate { verdict: Verdict, misfit: Int?, first: Visit, second: Visit }
+pub data Estimate { verdict: Verdict, misfit: Int?, worst_ion: Text, first: Visit, second: Visit }
 
 pub fn Survey.estimate(self, visit: Visit) -> Estimate? {
   if sources.has(visit.site) or not @is_balanced(visit) { return none }
   (first, second) = (@stand_in(sources[0], visit.date), @stand_in(sources[1], visit.date))
-  (verdict, misfit) = @fit(@fitted_levels(visit), @fitted_levels(first), @fitted_levels(second))
-  Estimate { verdict, misfit, first, second }
+  (verdict, gaps) = @fit(@fitted_levels(visit), @fitted_levels(first), @fitted_levels(second))
+  if gaps.is_empty() {
+    return Estimate { verdict, misfit: none, worst_ion: "", first, second }
+  }
+
+  worst = @fitted()[gaps.find_where(gap => gap == gaps.max()) else panic("one is the largest")]
+  misfit = misfit_of(gaps, @fitted_levels(visit))
+  Estimate {
+    verdict,
+    misfit,
+    worst_ion: if misfit > 0 { @ions[worst].name } else { "" },
+    first,
+    second,
+  }
 }
 
 // The places in the ion table of the ions that are fitted.
@@ -225,27 +237,29 @@ fn differences(a: [Int], b: [Int]) -> List<Int> { List.filled_by(a.size, i => (a
 
 fn squared_distance(a: [Int], b: [Int]) -> Int { differences(a, b).sum(gap => gap * gap) }
 
-fn Survey.fit(self, sample: [Int], first: [Int], second: [Int]) -> (Verdict, Int?) {
+fn misfit_of(gaps: [Int], sample: [Int]) -> Int { gaps.sum().ceil_div(100 * sample.sum()) }
+
+// Also returns how far each ion is from the blend, if there is one.
+fn Survey.fit(self, sample: [Int], first: [Int], second: [Int]) -> (Verdict, List<Int>) {
   limit = if @max_misfit < 5 { 5 } else if @max_misfit > 25 { 25 } else { @max_misfit }
   if 100 * differences(first, second).sum() <= limit * max(first.sum(), second.sum()) {
-    return (:withheld("the sources are too alike"), none)
+    return (:withheld("the sources are too alike"), [])
   }
 
-  if sample.all(level => level == 0) { return (:withheld("it has none of the tracers"), none) }
+  if sample.all(level => level == 0) { return (:withheld("it has none of the tracers"), []) }
 
   // By the law of cosines, the nearest blend is this far along from the second source.
   span = squared_distance(first, second)
   along = span + squared_distance(sample, second) - squared_distance(sample, first)
-  if along < 0 { return (:withheld("it would be below 0%"), none) }
-  if along > 2 * span { return (:withheld("it would be above 100%"), none) }
+  if along < 0 { return (:withheld("it would be below 0%"), []) }
+  if along > 2 * span { return (:withheld("it would be above 100%"), []) }
 
   millionths = (1_000_000 * along + span) / (2 * span)
   blend =
     List.filled_by(sample.size, i => millionths * first[i] + (1_000_000 - millionths) * second[i])
-  error = differences(blend, sample.map(level => 1_000_000 * level)).sum()
-  misfit = error.ceil_div(100 * sample.sum())
-  if misfit > 100 * @max_misfit { return (:withheld("the fit is poor"), misfit) }
-  (:share(F64(millionths) / 10_000.0), misfit)
+  gaps = differences(blend, sample.map(level => 1_000_000 * level))
+  if misfit_of(gaps, sample) > 100 * @max_misfit { return (:withheld("the fit is poor"), gaps) }
+  (:share(F64(millionths) / 10_000.0), gaps)
 }
 
 // The cells that follow the share, or the reason that there's none.

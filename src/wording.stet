@@ -1,7 +1,21 @@
 // The words and numbers that the table gives for a sample, apart from how they're laid out.
 import ./blend { Fit }
+import ./mixing { Mixing }
 import ./survey { Sample }
 import ./water { Charge, Percent, Share, percent_text, whole }
+
+// A site's part in the mixing: what follows its name in the figure, and its cell in the CSV.
+pub table Role  | label: Str         | cell: Str {
+  first_source  | " (first source)"  | "first"
+  second_source | " (second source)" | "second"
+  not_source    | ""                 | ""
+}
+
+pub fn role_of(site: Size, mix: Mixing?) -> Role {
+  sources = mix else return :not_source
+  if site == sources.first.site { return :first_source }
+  if site == sources.second.site { :second_source } else { :not_source }
+}
 
 pub fn warning(sample: Sample, tolerance: Percent) -> Text? {
   claim (result is none)
@@ -17,7 +31,7 @@ pub fn warning(sample: Sample, tolerance: Percent) -> Text? {
 // Says why the fit gives no share, or returns none if it gives one.
 pub table no_share(fit: Fit) -> Str? {
   :close(_, _)   => none
-  :poor(_)       => "No share: the fit is poor"
+  :poor(_, _)    => "No share: the fit is poor"
   :beyond_first  => "No share: it would be above 100%"
   :beyond_second => "No share: it would be below 0%"
   :sources_alike => "No share: the sources are too alike"
