@@ -413,3 +413,24 @@ test "the worst ion is the model's" (seed: u32) {
   expect csv_of(given, is_mixed: true)[1..].map(line => line[10])
     == visits.map(visit => given.estimate(visit)?.worst_ion else "")
 }
+
+test "changes are given exactly where a share is, and each is the sample minus the blend" (
+  seed: u32,
+) {
+  given = either_survey(seed)
+  if not given.can_mix() { return }
+  lines = csv_of(given, is_mixed: true)
+  expect lines[0][13..] == given.ions.map(ion => "{ion.name} change")
+  for at, visit in given.sites().flat_map(site => given.history(site)) {
+    (share_cell, cells) = (lines[at + 1][8], lines[at + 1][13..])
+    if given.estimate(visit) is some(estimate) and estimate.verdict is :share(share) {
+      expect share_cell != ""
+      for ion, change in given.changes(visit, estimate, share) {
+        expect (number(cells[ion]) - change).abs() < 0.000_500_01
+        expect cells[ion].cut('.').1?.size == 3 and cells[ion] != "-0.000"
+      }
+    } else {
+      expect share_cell == "" and cells.all(cell => cell == "")
+    }
+  }
+}

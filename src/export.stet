@@ -17,7 +17,11 @@ pub fn table_csv(ions: [Ion], sites: [Site], tolerance: Percent, mix: Mixing?) -
   // A sample that's listed as flagged is also one that the estimates leave out.
   proved require if mix is some(sources) { sources.tolerance == tolerance }
 
-  headings = if mix is none { sample_headings } else { sample_headings + mixing_headings }
+  var headings = sample_headings
+  if mix is not none {
+    headings += mixing_headings + ions.map(ion => "{ion.name} change")
+  }
+
   var text = line(headings)
   for index, site in sites {
     for at, sample in site.samples {
@@ -71,13 +75,21 @@ fn sample_cells(
 }
 
 fn estimate_cells(estimate: Estimate, mix: Mixing, ions: [Ion]) -> List<Text> {
-  [
+  var cells: List<Text> = [
     if estimate.fit is :close(share, _) { wording.percentage(share) } else { "" },
     if estimate.fit.misfit() is some(misfit) { "{misfit}" } else { "" },
     if mix.worst_ion(estimate) is some(ion) { ions[ion].name } else { "" },
     estimate.first.date.text(),
     estimate.second.date.text(),
   ]
+  if estimate.changes() is some(changes) { cells += changes.map(change => change_text(change)) }
+  cells
+}
+
+// A half is rounded away from 0, even where floating point has left it a hair short.
+fn change_text(change: F64) -> Text {
+  size = (change.abs() + 1e-10).to_fixed(3)
+  if change < 0.0 and size != "0.000" { "-{size}" } else { size }
 }
 
 // `csv.Writer` won't do, since it also quotes a cell that begins with a byte-order mark.

@@ -1,5 +1,7 @@
 import csv
-import ./fixtures { survey_of }
+import ./fixtures { header, survey_of, unit_ions }
+import ./ions
+import ./survey
 
 test "a cell is quoted only if it holds a comma, a quote or a line break" {
   expect line(["a,b", "a\"b", "a\nb", "a\rb"]) == "\"a,b\",\"a\"\"b\",\"a\nb\",\"a\rb\"\n"
@@ -18,4 +20,24 @@ test "a long name or note isn't cut short" {
   site = Site(name, [Sample { ..sample, analysis: :incomplete(reason) }])
   expect csv.rows(table_csv([], [site], 5, none), ',')[1]
     == [name, "1", "2026-01-01", "", "", "", "Incomplete, so not plotted: {reason}"]
+}
+
+test "a change has three decimals, with a half rounded away from 0, and is never -0.000" {
+  expect [-0.0, -0.0004999, 0.0004999, -0.0005, 1.0005, 1.0 - 2.0005, -42.0].map(
+    change => change_text(change)
+  ) == ["0.000", "0.000", "0.000", "-0.001", "1.001", "-1.001", "-42.000"]
+}
+
+test "a change is exact even for an ion so heavy that rounding its charge would show" {
+  ion_table = ions.parse("{unit_ions}Humate,50000,-1")
+  sites = survey.parse(
+    header.replace("\n", ",Humate\n") + """
+      Adit,2026-01-01,0,8,0,0,8,0,0.04
+      Spring,2026-01-01,4,0,0,4,0,0,8.02
+      Weir,2026-01-01,3,2,0,3,2,0,5.012
+      """,
+    ion_table,
+  ).sites
+  mix = Mixing(sites, ("Adit", "Spring"), 5, 10)
+  expect table_csv(ion_table, sites, 5, mix).ends_with(",0.000,-1.013\n")
 }

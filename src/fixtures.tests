@@ -6,9 +6,13 @@ import ./water { Solute, Water }
 // Each mass equals the size of the charge, so a concentration in mg/L is also the charge in meq/L.
 pub const unit_ions = "ion,mass,charge\nCa,2,2\nMg,2,2\nNa,1,1\nHCO3,1,-1\nSO4,2,-2\nCl,1,-1\n"
 
-// Takes the charges of Ca, Mg, Na, HCO3, SO4 and Cl.
+// Takes the charges of Ca, Mg, Na, HCO3, SO4 and Cl, and gives them the masses in `unit_ions`.
 pub fn water_of(charges: [Int]) -> Water {
-  Water(List.filled_by(6, i => Solute { corner: Corner.all[i], charge: charges[i] }))
+  Water(List.filled_by(6, i => Solute {
+    corner: Corner.all[i],
+    charge: charges[i],
+    concentration: F64(charges[i]) / 1e6,
+  }))
 }
 
 pub const header = "site,date,Ca,Mg,Na,HCO3,SO4,Cl\n"

@@ -376,3 +376,91 @@ test "the CSV never replaces an input, and one that can't be saved is an error" 
     expect result.exit_code == 3 and result.stderr.starts_with("piper: couldn't write the CSV: ")
   })
 }
+
+const mixing_header = csv_header
+  + ",source,share_pct,misfit_pct,worst_ion,first_date,second_date,"
+  + "Ca change,Mg change,Na change,Fe change,HCO3 change,SO4 change,Cl change"
+
+test "with tracers, the CSV says what the stream lost" with scenarios {
+  with_tool(() => {
+    write_inputs(iron_ions, iron_header + reacted_rows)
+    expect_csv("--mix Adit Upstream --tracer SO4 --tracer Cl", [
+      mixing_header,
+      `Adit,1,2026-01-10,21.000,21.000,0.00,,first,,,,,,,,,,,,`,
+      `Upstream,1,2026-01-10,5.000,5.000,0.00,,second,,,,,,,,,,,,`,
+      `Weir,1,2026-01-10,7.500,7.500,0.00,,,25.0,0.00,,2026-01-10,2026-01-10,0.000,0.000,0.000,-42.000,-91.500,0.000,0.000`,
+    ])
+  })
+}
+
+test "without tracers, the CSV names the ion that spoils a fit" with scenarios {
+  with_tool(() => {
+    write_inputs(
+      iron_ions,
+      "{iron_header}{reacted_rows}\nBridge,2026-01-10,110,36,34.5,84,122,492,26.625",
+    )
+    expect_csv("--mix Adit Upstream", [
+      mixing_header,
+      `Adit,1,2026-01-10,21.000,21.000,0.00,,first,,,,,,,,,,,,`,
+      `Upstream,1,2026-01-10,5.000,5.000,0.00,,second,,,,,,,,,,,,`,
+      `Weir,1,2026-01-10,7.500,7.500,0.00,No share: the fit is poor,,,21.19,HCO3,2026-01-10,2026-01-10,,,,,,,`,
+      `Bridge,1,2026-01-10,13.000,13.000,0.00,,,50.0,0.00,,2026-01-10,2026-01-10,0.000,0.000,0.000,0.000,0.000,0.000,0.000`,
+    ])
+  })
+}
+
+test "the CSV gives each reason for no share, and leaves empty what doesn't apply" with scenarios {
+  with_tool(() => {
+    write_inputs(
+      iron_ions,
+      iron_header + """
+        Weir,2026-01-01,85,24,28.75,42,91.5,258,22.1875
+        Weir,2026-01-02,85,24,28.75,,91.5,258,22.1875
+        Weir,2026-01-03,60,0,23,0,213.5,<1,17.75
+        Weir,2026-01-04,60,10.8,23,0,244,19.2,17.75
+        Weir,2026-01-05,160,72,46,168,0,1008,35.5
+        Weir,2026-01-06,65,19.08,24.15,0,244,66.96,18.6375
+        Weir,2026-01-07,60.5,12.24,69.115,0,244,28.68,88.83875
+        Adit,2026-01-10,160,60,46,168,0,960,35.5
+        Adit,2026-01-07,160,60,46,0,0,960,35.5
+        Upstream,2026-01-10,60,12,23,<0.1,244,24,17.75
+        """,
+    )
+    expect_csv("--mix Adit Upstream --tracer SO4 --tracer Mg", [
+      mixing_header,
+      `Weir,1,2026-01-01,9.000,7.500,9.10,Flagged: its charges disagree by more than 5%,,,,,,,,,,,,,`,
+      `Weir,2,2026-01-02,,,,"Incomplete, so not plotted: no value for Fe",,,,,,,,,,,,,`,
+      `Weir,3,2026-01-03,4.000,4.000,0.00,No share: it has none of the tracers,,,,,2026-01-10,2026-01-10,,,,,,,`,
+      `Weir,4,2026-01-04,4.900,4.900,0.00,No share: it would be below 0%,,,,,2026-01-10,2026-01-10,,,,,,,`,
+      `Weir,5,2026-01-05,22.000,22.000,0.00,No share: it would be above 100%,,,,,2026-01-10,2026-01-10,,,,,,,`,
+      `Weir,6,2026-01-06,5.890,5.920,-0.26,No share: the fit is poor,,,15.75,Mg,2026-01-10,2026-01-10,,,,,,,`,
+      `Weir,7,2026-01-07,7.050,7.100,-0.36,,,0.50,0.00,,2026-01-10,2026-01-10,0.000,0.000,46.000,-0.840,1.220,0.000,71.000`,
+      `Adit,1,2026-01-07,15.000,21.000,-16.67,Flagged: its charges disagree by more than 5%,first,,,,,,,,,,,,`,
+      `Adit,2,2026-01-10,21.000,21.000,0.00,,first,,,,,,,,,,,,`,
+      `Upstream,1,2026-01-10,5.000,5.000,0.00,,second,,,,,,,,,,,,`,
+    ])
+  })
+}
+
+test "sources can be too alike in their tracers, however much else differs" with scenarios {
+  with_tool(() => {
+    write_inputs(
+      iron_ions.replace("Na", `"Na, dissolved"`),
+      iron_header.replace("Na", `"Na, dissolved"`) + """
+        Adit,2026-01-10,160,60,24.15,168,0,938.4,17.75
+        Adit,2026-06-10,160,60,69,168,0,936,88.75
+        Upstream,2026-01-10,60,12,23,<0.1,244,24,17.75
+        Weir,2026-01-10,85,24,28.75,<0.1,91.5,258,22.1875
+        Weir,2026-06-10,110,36,47.15,28,6.1,480,51.475
+        """,
+    )
+    expect_csv("--mix Upstream Adit --tracer cl --tracer 'NA,  dissolved' --tracer Cl", [
+      mixing_header.replace("Na change", `"Na, dissolved change"`),
+      `Adit,1,2026-01-10,20.050,20.050,0.00,,second,,,,,,,,,,,,`,
+      `Adit,2,2026-06-10,22.000,22.000,0.00,,second,,,,,,,,,,,,`,
+      `Upstream,1,2026-01-10,5.000,5.000,0.00,,first,,,,,,,,,,,,`,
+      `Weir,1,2026-01-10,7.500,7.500,0.00,No share: the sources are too alike,,,,,2026-01-10,2026-01-10,,,,,,,`,
+      `Weir,2,2026-06-10,11.550,11.550,0.00,,,50.0,2.86,"Na, dissolved",2026-01-10,2026-06-10,0.000,0.000,1.150,-56.000,-115.900,0.000,-1.775`,
+    ])
+  })
+}

@@ -4,7 +4,7 @@ import ./blend { Fit, is_close_blend }
 import ./spelling { name_key }
 import ./survey { Sample, Site }
 import ./tracers { Tracers }
-import ./water { Percent, Water }
+import ./water { Percent, Water, whole }
 
 // A sample that's complete and balanced.
 pub data Reading { date: Date, water: Water }
@@ -138,6 +138,26 @@ pub fn Mixing.is_source(self, site: Size) -> Bool { site == @first.site or site 
 
 // A sample's fit, and the readings that stood for the two sources in it.
 pub data Estimate { fit: Fit, sample: Water, first: Reading, second: Reading }
+
+// Each ion's concentration in the sample minus that in the blend, in mg/L, if there's a share.
+pub fn Estimate.changes(self) -> List<F64>? {
+  claim (result is not none) == (@fit is :close(_, _))
+  claim if result is some(changes) and @fit is :close(share, _) {
+    changes.size == @sample.solutes.size and every ion, solute in @sample.solutes {
+      first = @first.water.solutes[ion].concentration
+      second = @second.water.solutes[ion].concentration
+      identical(changes[ion], solute.concentration - (second + F64(share) / 1e6 * (first - second)))
+    }
+  }
+
+  :close(share, _) = @fit else return none
+  List.filled_by(@sample.solutes.size, ion => {
+    first = @first.water.solutes[ion].concentration
+    second = @second.water.solutes[ion].concentration
+    blended = second + F64(share) / F64(whole) * (first - second)
+    @sample.solutes[ion].concentration - blended
+  })
+}
 
 pub fn Mixing.estimate(self, sample: Sample) -> Estimate? {
   claim (result is not none)

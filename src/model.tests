@@ -267,3 +267,13 @@ pub fn Estimate.last_cells(self) -> List<Text> {
   dates = "{@first.date} and {@second.date}"
   if @misfit is some(misfit) { ["{fixed(misfit, 2)}%", dates] } else { [dates] }
 }
+
+// Each ion's change in mg/L, for a sample with this share in percent.
+pub fn Survey.changes(self, visit: Visit, estimate: Estimate, share: F64) -> List<F64> {
+  List.filled_by(@ions.size, i => {
+    blended = (
+      share * F64(estimate.first.levels[i]) + (100.0 - share) * F64(estimate.second.levels[i])
+    ) / 100.0
+    (F64(visit.levels[i]) - blended) / 1000.0 * @ions[i].mass / F64(@ions[i].charge.abs())
+  })
+}

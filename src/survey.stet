@@ -3,7 +3,7 @@ import time { Date }
 import ./ions { Ion }
 import ./sheet { Mistake, Sheet }
 import ./spelling { name_key }
-import ./water { Charge, Solute, Water }
+import ./water { Solute, Water }
 
 // An incomplete analysis says what it lacks, such as "no value for Mg".
 pub type Analysis = complete(Water) | incomplete(reason: Text)
@@ -110,8 +110,8 @@ fn find_ion_columns(rows: Sheet, ions: [Ion]) -> List<Int> {
 spec fn is_read_from(solute: Solute, rows: Sheet, ion: Ion, column: Int) -> Bool {
   not rows.cell(column).is_empty()
     and solute.corner == ion.corner
-    and read_charge(rows, ion, column) returns charge
-    and solute.charge == charge
+    and read_solute(rows, ion, column) returns found
+    and solute == found
 }
 
 fn read_analysis(rows: Sheet, ions: [Ion], columns: [Int]) -> Analysis {
@@ -133,7 +133,7 @@ fn read_analysis(rows: Sheet, ions: [Ion], columns: [Int]) -> Analysis {
     if rows.cell(columns[at]).is_empty() {
       unmeasured.push(ion.name)
     } else {
-      solutes.push(Solute { corner: ion.corner, charge: read_charge(rows, ion, columns[at]) })
+      solutes.push(read_solute(rows, ion, columns[at]))
     }
   }
 
@@ -150,12 +150,16 @@ fn read_analysis(rows: Sheet, ions: [Ion], columns: [Int]) -> Analysis {
 }
 
 // A laboratory writes <0.05 for an ion that it looked for and couldn't detect. That counts as 0.
-fn read_charge(rows: Sheet, ion: Ion, column: Int) -> Charge {
+fn read_solute(rows: Sheet, ion: Ion, column: Int) -> Solute {
   cell = rows.cell(column)
   number = cell.trim_prefix("<").trim().to_float()
     else fail rows.mistake("{ion.name} is '{cell}', which isn't a number")
   if number < 0.0 { fail rows.mistake("{ion.name} is {cell}, which is below 0") }
-  if cell.starts_with("<") { return 0 }
-  water.charge_of(ion, number)
+  if cell.starts_with("<") {
+    return Solute { corner: ion.corner, charge: 0, concentration: 0.0 }
+  }
+
+  charge = water.charge_of(ion, number)
     else fail rows.mistake("{ion.name} is {cell}, which is more than any water can hold")
+  Solute { corner: ion.corner, charge, concentration: number }
 }

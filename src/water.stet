@@ -27,8 +27,10 @@ pub fn charge_of(ion: Ion, milligrams_per_litre: F64) -> Charge? {
   (milliequivalents * 1e6).round().to_int(0, max_charge)
 }
 
-// The charge that one kind of ion carries in a sample.
-pub data Solute { corner: Corner, charge: Charge }
+pub type Concentration = F64 where it >= 0.0  // In mg/L.
+
+// One kind of ion in a sample. The charge has been rounded, so the concentration is kept as well.
+pub data Solute { corner: Corner, charge: Charge, concentration: Concentration }
 
 spec fn charge_with_sign(solutes: [Solute], is_positive: Bool) -> Int {
   solutes.sum(solute => if solute.corner.is_positive == is_positive { solute.charge } else { 0 })

@@ -19,7 +19,8 @@ test "each triangle has its own shares" {
 }
 
 test "ions in the same corner add up" {
-  sample = Water(water_of([2, 1, 0, 0, 4, 0]).solutes + [Solute { corner: :magnesium, charge: 1 }])
+  iron = Solute { corner: :magnesium, charge: 1, concentration: 0.000028 }
+  sample = Water(water_of([2, 1, 0, 0, 4, 0]).solutes + [iron])
   expect sample.share(:magnesium) == 500_000 and sample.imbalance() == 0.0
 }
 
