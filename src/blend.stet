@@ -197,6 +197,20 @@ pub fn worst_ion(sample: [Charge], first: [Charge], second: [Charge], share: Sha
 
   var worst: Size? = none, widest = 0
   for ion, charge in sample {
+    invariant if worst is some(at) {
+      at < ion
+        and 0 < widest == ion_error(sample, first, second, share, at)
+        and every done in 0..at { ion_error(sample, first, second, share, done) < widest }
+    } else {
+      widest == 0
+    }
+
+    invariant widest
+      <= range_list(0, ion).sum(done => ion_error(sample, first, second, share, done))
+      <= ion * widest
+
+    invariant every done in 0..ion { ion_error(sample, first, second, share, done) <= widest }
+
     distance = gap(charge, first[ion], second[ion], share)
     if distance > widest {
       worst = ion

@@ -17,6 +17,40 @@ pub fn table_csv(ions: [Ion], sites: [Site], tolerance: Percent, mix: Mixing?) -
   // A sample that's listed as flagged is also one that the estimates leave out.
   proved require if mix is some(sources) { sources.tolerance == tolerance }
 
+  // Each sample gets one row, with its site and number, and its estimate unless it's a source's.
+  claim before sample_cells(name, number, sample, limit, estimate) {
+    limit == tolerance and any index in 0..sites.size {
+      name == sites[index].name
+        and sites[index].samples.get(number - 1) == sample
+        and estimate
+          == if mix is some(sources)
+              and index != sources.first.site
+              and index != sources.second.site {
+                sources.estimate(sample)
+              } else {
+                none
+              }
+    }
+  }
+
+  claim before estimate_cells(shown, _, _) {
+    last sample_cells(_, _, _, _, estimate) returned _ and estimate == shown
+  }
+
+  claim after sample_cells(_, _, _, _, estimate) returned _ {
+    if estimate is some(found) {
+      any estimate_cells(shown, _, _) returned _ { shown == found }
+    }
+  }
+
+  claim every site in sites {
+    every at, sample in site.samples { has_row(site.name, at + 1, sample) }
+  }
+
+  claim if succeeds {
+    sample_cells.calls.size == sites.sum(site => site.samples.size)
+  }
+
   var headings = sample_headings
   if mix is not none {
     headings += mixing_headings + ions.map(ion => "{ion.name} change")
@@ -24,7 +58,16 @@ pub fn table_csv(ions: [Ion], sites: [Site], tolerance: Percent, mix: Mixing?) -
 
   var text = line(headings)
   for index, site in sites {
+    invariant sample_cells.calls.size == sites[..index].sum(done => done.samples.size)
+
     for at, sample in site.samples {
+      invariant sample_cells.calls.size == sites[..index].sum(done => done.samples.size) + at
+      invariant every done in sites[..index] {
+        every j, other in done.samples { has_row(done.name, j + 1, other) }
+      }
+
+      invariant every j in 0..at { has_row(site.name, j + 1, site.samples[j]) }
+
       estimate = if mix is some(sources) and not sources.is_source(index) {
         sources.estimate(sample)
       } else {
@@ -43,6 +86,12 @@ pub fn table_csv(ions: [Ion], sites: [Site], tolerance: Percent, mix: Mixing?) -
   }
 
   text
+}
+
+spec fn has_row(site: Str, number: Int, sample: Sample) -> Bool {
+  any sample_cells(its_site, its_number, listed, _, _) returned _ {
+    its_site == site and its_number == number and listed == sample
+  }
 }
 
 fn sample_cells(

@@ -204,6 +204,16 @@ pub fn Mixing.estimate(self, sample: Sample) -> Estimate? {
 // The place in the ion table of the fitted ion that's furthest from the blend, if there's a misfit.
 pub fn Mixing.worst_ion(self, estimate: Estimate) -> Size? {
   claim if result is some(ion) { @tracers.has(ion) }
+  claim if estimate.fit is :close(share, _) | :poor(share, _) {
+    result == blend.worst_ion(
+      @tracers.charges_in(estimate.sample),
+      @tracers.charges_in(estimate.first.water),
+      @tracers.charges_in(estimate.second.water),
+      share,
+    )
+  } else {
+    result is none
+  }
 
   :close(share, _) | :poor(share, _) = estimate.fit else return none
   blend.worst_ion(
@@ -212,4 +222,57 @@ pub fn Mixing.worst_ion(self, estimate: Estimate) -> Size? {
     @tracers.charges_in(estimate.second.water),
     share,
   )
+}
+
+spec fn agree_on(tracers: Tracers, a: Water, b: Water) -> Bool {
+  a.solutes.size == b.solutes.size and every ion in 0..a.solutes.size {
+    if tracers.has(ion) { a.solutes[ion].charge == b.solutes[ion].charge }
+  }
+}
+
+// The same samples are complete and balanced in both, and they differ only in the other ions.
+spec fn sources_agree_on(tracers: Tracers, a: Source, b: Source) -> Bool {
+  a.readings.size == b.readings.size and every at in 0..a.readings.size {
+    a.readings[at].date == b.readings[at].date
+      and agree_on(tracers, a.readings[at].water, b.readings[at].water)
+  }
+}
+
+proof fn charges_agree(tracers: Tracers, a: Water, b: Water) {
+  require agree_on(tracers, a, b)
+
+  claim tracers.charges_in(a) == tracers.charges_in(b)
+}
+
+// Only the dates decide which reading stands for a source.
+proof fn nearest_agree(tracers: Tracers, a: Source, b: Source, date: Date) {
+  require sources_agree_on(tracers, a, b)
+
+  claim tracers.charges_in(a.nearest(date).water) == tracers.charges_in(b.nearest(date).water)
+
+  prove a.nearest(date).date == b.nearest(date).date
+  prove agree_on(tracers, a.nearest(date).water, b.nearest(date).water)
+
+  charges_agree(tracers, a.nearest(date).water, b.nearest(date).water)
+}
+
+// An ion that isn't a tracer never changes a share, a misfit or the reason for having none.
+pub proof fn only_tracers_count(a: Mixing, b: Mixing, in_a: Sample, in_b: Sample) {
+  require a.tracers == b.tracers and a.max_misfit == b.max_misfit and in_a.date == in_b.date
+  require sources_agree_on(a.tracers, a.first, b.first)
+    and sources_agree_on(a.tracers, a.second, b.second)
+
+  claim if a.estimate(in_a) is some(one)
+      and b.estimate(in_b) is some(other)
+      and agree_on(a.tracers, one.sample, other.sample) {
+    one.fit == other.fit
+  }
+
+  nearest_agree(a.tracers, a.first, b.first, in_a.date)
+  nearest_agree(a.tracers, a.second, b.second, in_a.date)
+  if in_a.analysis is :complete(one)
+      and in_b.analysis is :complete(other)
+      and agree_on(a.tracers, one, other) {
+    charges_agree(a.tracers, one, other)
+  }
 }

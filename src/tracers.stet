@@ -3,8 +3,8 @@ import ./ions { Ion }
 import ./spelling { name_key }
 import ./water { Charge, Water }
 
-// `named` has an entry for each row of the ion table.
-pub type Tracers = every_ion | named(is_tracer: List<Bool>)
+// An ion is known by its place in the ion table.
+pub type Tracers = every_ion | named(ions: List<Int>)
 
 pub data UnknownTracer { name: Text }
 
@@ -28,14 +28,21 @@ pub fn find(ions: [Ion], names: [Text]) -> Tracers {
   }
 
   keys = names.map(name => name_key(name))
-  :named(ion_keys.map(key => keys.has(key)))
+  var named = List<Int>()
+  for at, key in ion_keys {
+    invariant every ion in named { 0 <= ion < at }
+    invariant every done in 0..at { named.has(done) == keys.has(ion_keys[done]) }
+
+    if keys.has(key) { named.push(at) }
+  }
+
+  :named(named)
 }
 
-// Takes the ion's place in the ion table.
 pub fn Tracers.has(self, ion: Int) -> Bool {
   match self {
     :every_ion => true
-    :named(is_tracer) => is_tracer[ion]
+    :named(ions) => ions.has(ion)
   }
 }
 
@@ -51,10 +58,5 @@ pub fn Tracers.charges_in(self, water: Water) -> List<Charge> {
 
 // The ions that were named as tracers, in the ion table's order and spelling.
 pub fn Tracers.names(self, ions: [Ion]) -> List<Text> {
-  var names = List<Text>()
-  for at, ion in ions {
-    if self is :named(_) and @has(at) { names.push(ion.name) }
-  }
-
-  names
+  if self is :named(named) { named.map(ion => ions[ion].name) } else { [] }
 }
