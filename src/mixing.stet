@@ -250,10 +250,7 @@ proof fn nearest_agree(tracers: Tracers, a: Source, b: Source, date: Date) {
 
   claim tracers.charges_in(a.nearest(date).water) == tracers.charges_in(b.nearest(date).water)
 
-  prove a.nearest(date).date == b.nearest(date).date
   prove agree_on(tracers, a.nearest(date).water, b.nearest(date).water)
-
-  charges_agree(tracers, a.nearest(date).water, b.nearest(date).water)
 }
 
 // An ion that isn't a tracer never changes a share, a misfit or the reason for having none.
