@@ -36,6 +36,11 @@ expect_exit 0 "$PROGRAM" --mix Adit Upstream --ions "$example/ions.csv" "$exampl
 expect_samples figure.svg 19
 expect_text figure.svg '>41.2%<'
 
+# The run with tracers that README.md shows.
+expect_exit 0 "$PROGRAM" "$example/samples.csv" --ions "$example/ions.csv" --mix Adit Upstream \
+  --tracer Mg --tracer SO4 --csv -o shares.csv
+expect_text shares.csv 'Road bridge,3,2025-12-10,7.516,7.495,0.15,,,3.4,0.67,Mg,2025-12-10,2025-09-10,2.339,-0.075,96.183,-0.019,0.045,4.116,0.114,147.496'
+
 # XML forbids control characters, even escaped ones.
 { cat "$example/samples.csv"; printf '"<A\001&""é\n]]>",2026-01-01,1,1,1,1,1,1,1,1\n'; } > odd.csv
 expect_exit 0 "$PROGRAM" odd.csv --ions "$example/ions.csv" --title '</title>&nbsp;'
@@ -54,6 +59,9 @@ awk 'BEGIN {
 expect_exit 0 "$PROGRAM" large.csv --ions "$example/ions.csv" --mix Adit Upstream -o large.svg
 expect_samples large.svg 30240
 [ "$(grep -c '>25.0%<' large.svg)" = 10080 ]
+expect_exit 0 "$PROGRAM" large.csv --ions "$example/ions.csv" --mix Adit Upstream --tracer Mg --tracer SO4 --csv
+[ "$(wc -l < out)" -eq 30241 ]
+[ "$(grep -c '^Weir,.*,25\.0,.*\(,0\.000\)\{8\}$' out)" = 10080 ]
 
 expect_exit 2 "$PROGRAM" missing --ions "$example/ions.csv"
 expect_text err 'no such file or folder'
