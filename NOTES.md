@@ -2,7 +2,9 @@
 
 ## Open questions about the spec
 
-None.
+- **Should the CSV guard against formulas?** Names are written as they were read, so a spreadsheet
+  may run a site's name that begins with `=`. The usual guard, a `'` in front, would make the name
+  differ from the figure's.
 
 ## Rules that must always hold
 
@@ -61,7 +63,8 @@ None.
 - A sample with no charge in any tracer gets "No share: it has none of the tracers", and no misfit.
   Of the fit's reasons, only "too alike" comes before that one.
 - With `--tracer`, the figure names every tracer just above its table, in the ion table's order and
-  spelling. No name is cut short there, and the list takes as many lines as it needs.
+  spelling. No name is cut short there, and the list takes as many lines as it needs. Commas
+  part the names, or semicolons if one of them has a comma.
 - A source's balanced sample that's nearest in date stands for it, however far off that is. If two
   are equally near, the earlier date wins, and then the file's order.
 - The sources' own samples get no share. A source with no balanced sample is an error.
@@ -73,8 +76,10 @@ None.
   would leave the two sources alike in the table, their names are whole there, and fitted to its
   width.
 - The CSV's lines end in LF, and a cell is quoted only if it holds a comma, a quote or a line break.
-  No text is cut short, and a cell that doesn't apply is empty.
+  No text is cut short, and a cell that doesn't apply is empty. `--title` has no effect on it.
 - If two fitted ions are equally far from the blend, the earlier in the ion table is `worst_ion`.
+  Rounding to millionths can tip that tie too, and can give a true blend a misfit of 0.01%, and so a
+  worst ion.
 - A change is worked out from the file's own mg/L and the share to a millionth. It's rounded to
-  three decimals, and is never `-0.000`.
+  three decimals, with a half going away from 0, and is never `-0.000`.
 - `--out` refuses to replace an input, and saves the whole figure or CSV, or nothing.
