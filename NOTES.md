@@ -2,15 +2,16 @@
 
 ## Open questions about the spec
 
-- **Should the CSV guard against formulas?** Names are written as they were read, so a spreadsheet
-  may run a site's name that begins with `=`. The usual guard, a `'` in front, would make the name
-  differ from the figure's.
+- **Should a pin be able to choose a flagged sample?** The ticket for `--pin` says the day's first
+  "complete" sample, but SPEC.md keeps flagged samples out of mixing estimates (rule 2), and that
+  wins. So a pin passes over a flagged sample to the day's first balanced one, and exits with 1 if
+  there's none. To use a flagged sample, raise `--tolerance`.
 
 ## Rules that must always hold
 
 1. A sample whose positive and negative charges disagree beyond the tolerance is flagged, and no
    other is.
-2. A flagged sample never gets a mixing share, and never stands for a source.
+2. A flagged sample never gets a mixing share, and never stands for a source, even a pinned one.
 3. Every complete sample gets exactly three matching marks, and an incomplete one gets none.
 4. A mark is where the sample's shares of charge put it, and the diamond's is projected from the
    other two.
@@ -25,13 +26,15 @@
     balanced.
 12. Changes are given exactly where a share is, and each is the sample minus that share's blend.
 13. The CSV and the figure's table agree on every sample, number and reason.
+14. Every estimate takes a pinned source from the pinned day, and that source's samples from other
+    days never change a share.
 
 ## Other rules that a user would notice
 
-- Names of sites, ions and columns, and those after `--mix` and `--tracer`, match whatever their case
-  and the spaces around them. Inside a name, any run of white space, including tabs, line breaks and
-  non-breaking spaces, matches one space, but `Mainadit` isn't `Main adit`. A site is shown as it
-  was first spelled.
+- Names of sites, ions and columns, and those after `--mix`, `--pin` and `--tracer`, match whatever
+  their case and the spaces around them. Inside a name, any run of white space, including tabs, line
+  breaks and non-breaking spaces, matches one space, but `Mainadit` isn't `Main adit`. A site is
+  shown as it was first spelled.
 - A file has commas, is UTF-8, and ends its lines in LF or CR LF. Semicolons, other encodings and
   bare CRs are refused.
 - Every ion joins a corner, even iron, aluminium and acid, and the axes name them all.
@@ -65,8 +68,12 @@
 - With `--tracer`, the figure names every tracer just above its table, in the ion table's order and
   spelling. No name is cut short there, and the list takes as many lines as it needs. Commas
   part the names, or semicolons if one of them has a comma.
-- A source's balanced sample that's nearest in date stands for it, however far off that is. If two
-  are equally near, the earlier date wins, and then the file's order.
+- Unless a source is pinned, its balanced sample that's nearest in date stands for it, however far
+  off that is. If two are equally near, the earlier date wins, and then the file's order.
+- A pinned source's first balanced sample in the file from the pinned day stands for it. If it has
+  none that day, the run exits with 1 and gives the site and the date, even if no estimate needs it.
+- `--pin` without `--mix`, for a site that isn't a source, twice for one source (even with the same
+  date) or with a date that isn't real exits with 2 before any file is read.
 - The sources' own samples get no share. A source with no balanced sample is an error.
 - In the table, the sources' names are followed by "(first source)" and "(second source)", in the
   order of `--mix`. If the first's name is over 18 characters wide, the shares' heading reads "Share
@@ -77,6 +84,7 @@
   width.
 - The CSV's lines end in LF, and a cell is quoted only if it holds a comma, a quote or a line break.
   No text is cut short, and a cell that doesn't apply is empty. `--title` has no effect on it.
+- Names go into the CSV unaltered, even one that a spreadsheet may take for a formula.
 - If two fitted ions are equally far from the blend, the earlier in the ion table is `worst_ion`.
   Rounding to millionths can tip that tie too, and can give a true blend a misfit of 0.01%, and so a
   worst ion.
