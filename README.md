@@ -62,6 +62,11 @@ without `%` or `+`. The columns from `source` on are there only with `--mix`.
 | `first_date`, `second_date` | When the sources were sampled. |
 | `Fe change`, and so on for every ion | If there's a share, the sample minus the blend, in mg/L. A loss is negative. |
 
+**A spreadsheet may take a name for a formula,** and run it, if it begins with `=`, `+`, `-` or `@`.
+The names of sites and ions go into the CSV unaltered, since `-120 m level` is a fair name for a
+site. If you have such a name, or the files came from someone else, import the CSV with formulas
+turned off, or with its names as text.
+
 ## The two files
 
 Both are CSV with a header. The **ion table** has the columns `ion`, `mass` (g/mol) and `charge`
