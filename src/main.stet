@@ -5,7 +5,7 @@ import system
 import ./export
 import ./figure { Figure }
 import ./ions
-import ./mixing { BadSource, Mixing }
+import ./mixing { BadSource, Mixing, Pin }
 import ./sheet { Mistake }
 import ./spelling { name_key }
 import ./survey
@@ -21,14 +21,23 @@ data Options {
   title: Text = "Piper diagram",  // the figure's heading
   tolerance: Percent = 5,  // flag a sample whose charges differ by more than this % of their sum
   mix: (Text, Text)?,  // estimate each other sample's share from the first of these two sites
+  pins: List<Pin>,  // always take this source from this day's sample, instead of the nearest
   max_misfit: Percent = 10,  // report a share only if the blend is within this % of the sample
   tracers: List<Text>,  // fit shares on just these ions, which mustn't react: give it once for each
 }
   where tracers.is_empty() or mix is not none, "--tracer needs --mix",
     count_different(tracers) != 1,
-    "--tracer needs at least two different ions, since one can't test a fit"
+    "--tracer needs at least two different ions, since one can't test a fit",
+    pins.is_empty() or mix is not none, "--pin needs --mix",
+    pins.all(pin => is_source(pin.0, mix)), "--pin needs one of the two sites after --mix",
+    count_different(pins.map(pin => pin.0)) == pins.size, "--pin was given twice for one source"
 
 fn count_different(names: [Text]) -> Int { Set.of(names.map(name => name_key(name))).size }
+
+fn is_source(name: Str, mix: (Text, Text)?) -> Bool {
+  (first, second) = mix else return false
+  name_key(name) == name_key(first) or name_key(name) == name_key(second)
+}
 
 Options is cli.Cli {
   samples as "SAMPLES",
@@ -36,6 +45,7 @@ Options is cli.Cli {
   out as "-o --out FILE",
   tolerance as "--tolerance PERCENT",
   mix as "--mix SITE SITE",
+  pins as "--pin SITE DATE",
   max_misfit as "--max-misfit PERCENT",
   tracers as "--tracer ION"
 }
@@ -61,12 +71,14 @@ fn mistake_in(file_name: Str, mistake: Mistake) -> Failure {
 
 fn bad_source(problem: BadSource) -> Failure {
   message: Text = match problem {
-    :unknown_site(name) => "no site is named '{name}'"
-    :no_balanced_sample(name) => "every sample from '{name}' is flagged or incomplete"
-    :same_site => "the two sources are the same site"
+    :unknown_site(name) => "--mix: no site is named '{name}'"
+    :no_balanced_sample(name) => "--mix: every sample from '{name}' is flagged or incomplete"
+    :no_complete_sample_on(name, day) => "--pin: '{name}' has no complete sample from {day}"
+    :only_flagged_on(name, day) => "--pin: every complete sample from '{name}' on {day} is flagged"
+    :same_site => "--mix: the two sources are the same site"
   }
 
-  Failure { trouble: :bad_data, message: "--mix: {message}" }
+  Failure { trouble: :bad_data, message }
 }
 
 fn check_not_input(out: Path, input: Path) {
@@ -105,7 +117,9 @@ fn run(options: Options) {
       fail Failure { trouble: :bad_data, message: "--tracer: no ion is named '{e.name}'" }
     }
 
-    mix = Mixing(found.sites, names, options.tolerance, options.max_misfit, fitted) catch e {
+    mix = Mixing(
+      found.sites, names, options.tolerance, options.max_misfit, fitted, options.pins,
+    ) catch e {
       fail bad_source(e)
     }
   }

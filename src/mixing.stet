@@ -20,13 +20,25 @@ fn reading_of(sample: Sample, tolerance: Percent) -> Reading? {
   if water.is_balanced(tolerance) { Reading { date: sample.date, water } } else { none }
 }
 
-fn readings_of(site: Site, tolerance: Percent) -> List<Reading> {
-  claim result == site.samples.filter_map(sample => reading_of(sample, tolerance))
+// A source's name, and the one day that it's to be taken from.
+pub type Pin = (Text, Date)
+
+fn pinned_day(pins: [Pin], name: Str) -> Date? {
+  pins.first_where(pin => name_key(pin.0) == name_key(name))?.1
+}
+
+// The sample's reading, if it may stand for a source that's pinned to this day, or to none.
+fn source_reading(sample: Sample, day: Date?, tolerance: Percent) -> Reading? {
+  if day is none or day == sample.date { reading_of(sample, tolerance) } else { none }
+}
+
+fn readings_of(site: Site, day: Date?, tolerance: Percent) -> List<Reading> {
+  claim result == site.samples.filter_map(sample => source_reading(sample, day, tolerance))
   claim every later in 0..result.size {
     every earlier in 0..later { result[earlier].date <= result[later].date }
   }
 
-  site.samples.filter_map(sample => reading_of(sample, tolerance))
+  site.samples.filter_map(sample => source_reading(sample, day, tolerance))
 }
 
 // One end of the mixture.
@@ -36,42 +48,61 @@ pub type Source { pub readonly name: Text, pub readonly site: Size, readings: Li
     every earlier in 0..later { @readings[earlier].date <= @readings[later].date }
   }
 
-pub type BadSource = unknown_site(Text) | no_balanced_sample(Text) | same_site
+pub type BadSource =
+  | unknown_site(Text)
+  | no_balanced_sample(Text)
+  | no_complete_sample_on(Text, Date)
+  | only_flagged_on(Text, Date)
+  | same_site
+
+// Says why none of the site's samples can stand for it.
+fn why_unusable(site: Site, pinned: Date?) -> BadSource {
+  day = pinned else return :no_balanced_sample(site.name)
+  if site.samples.any(sample => sample.date == day and sample.analysis is :complete(_)) {
+    :only_flagged_on(site.name, day)
+  } else {
+    :no_complete_sample_on(site.name, day)
+  }
+}
 
 spec fn site_named(sites: [Site], name: Str) -> Int? {
   sites.find_where(site => name_key(site.name) == name_key(name))
 }
 
-spec fn can_be_source(sites: [Site], name: Str, tolerance: Percent) -> Bool {
+spec fn can_be_source(sites: [Site], name: Str, day: Date?, tolerance: Percent) -> Bool {
   site_named(sites, name) is some(site) and any sample in sites[site].samples {
-    sample.analysis is :complete(water) and water.is_balanced(tolerance)
+    (day is none or day == sample.date)
+      and sample.analysis is :complete(water)
+      and water.is_balanced(tolerance)
   }
 }
 
 // The source is the named site, with all of its balanced samples in their order, and no others.
-spec fn Source.stands_for(self, sites: [Site], name: Str, tolerance: Percent) -> Bool {
+// If it's pinned, it has just those from that day.
+spec fn Source.stands_for(self, sites: [Site], name: Str, day: Date?, tolerance: Percent) -> Bool {
   site_named(sites, name) == @site
     and @name == sites[@site].name
-    and @readings == sites[@site].samples.filter_map(sample => reading_of(sample, tolerance))
+    and @readings
+      == sites[@site].samples.filter_map(sample => source_reading(sample, day, tolerance))
 }
 
-fn find_source(sites: [Site], name: Str, tolerance: Percent) -> Source {
-  claim succeeds == can_be_source(sites, name, tolerance)
-  claim if succeeds { result.stands_for(sites, name, tolerance) }
+fn find_source(sites: [Site], name: Str, day: Date?, tolerance: Percent) -> Source {
+  claim succeeds == can_be_source(sites, name, day, tolerance)
+  claim if succeeds { result.stands_for(sites, name, day, tolerance) }
   claim if succeeds {
     every reading in result.readings { reading.water.is_balanced(tolerance) }
   }
 
   site = sites.find_where(site => name_key(site.name) == name_key(name))
     else fail BadSource.unknown_site(name)
-  readings = readings_of(sites[site], tolerance)
-  if readings.is_empty() { fail BadSource.no_balanced_sample(sites[site].name) }
+  readings = readings_of(sites[site], day, tolerance)
+  if readings.is_empty() { fail why_unusable(sites[site], day) }
   Source { name: sites[site].name, site, readings }
 }
 
 spec fn days_apart(a: Date, b: Date) -> Int { time.days_between(a, b).abs() }
 
-// The reading nearest in time.
+// The reading nearest in time. A pinned source's all tie, so it gets the first in the file.
 fn Source.nearest(self, date: Date) -> Reading {
   claim any at in 0..@readings.size { result == @readings[at] }
   claim every other in @readings {
@@ -114,22 +145,25 @@ pub fn Mixing.new(
   tolerance: Percent,
   max_misfit: Percent,
   tracers: Tracers = :every_ion,
+  pins: [Pin] = [],
 ) -> Mixing {
+  spec first_day = pinned_day(pins, names.0)
+  spec second_day = pinned_day(pins, names.1)
   claim succeeds
-    == (can_be_source(sites, names.0, tolerance)
-      and can_be_source(sites, names.1, tolerance)
+    == (can_be_source(sites, names.0, first_day, tolerance)
+      and can_be_source(sites, names.1, second_day, tolerance)
       and site_named(sites, names.0) != site_named(sites, names.1))
   claim if succeeds {
     result.tolerance == tolerance and result.max_misfit == max_misfit and result.tracers == tracers
   }
 
   claim if succeeds {
-    result.first.stands_for(sites, names.0, tolerance)
-      and result.second.stands_for(sites, names.1, tolerance)
+    result.first.stands_for(sites, names.0, first_day, tolerance)
+      and result.second.stands_for(sites, names.1, second_day, tolerance)
   }
 
-  first = find_source(sites, names.0, tolerance)
-  second = find_source(sites, names.1, tolerance)
+  first = find_source(sites, names.0, pinned_day(pins, names.0), tolerance)
+  second = find_source(sites, names.1, pinned_day(pins, names.1), tolerance)
   if first.site == second.site { fail BadSource.same_site }
   Mixing { first, second, tolerance, max_misfit, tracers }
 }

@@ -74,3 +74,29 @@ test "nearness is counted in days, across months, years and the whole calendar" 
   found = estimate_of("Weir,{weir},1,1,1,1,1,1\n{adit}{spring}") else panic("it's balanced")
   expect found.first.date.text() == nearest
 }
+
+test "a pinned source's reading is the day's first balanced one" (
+  visits: List<(Day, Bool)>,
+  pinned: Day,
+  day: Day,
+) {
+  // As above, a row is known by its amount of magnesium. An incomplete one is added last.
+  var rows = "Weir,2026-01-0{day},1,1,1,1,1,1\n{spring}"
+  for at, (visited, is_balanced) in visits {
+    rows.add(
+      "Adit,2026-01-0{visited},0,{at + 1},0,0,{if is_balanced { at + 1 } else { 3 * (at + 1) }},0\n"
+    )
+  }
+
+  sites = survey_of("{rows}Adit,2026-01-0{pinned},,1,1,1,1,1\n").sites
+  names: (Text, Text) = ("adit", "Spring")
+  pins: List<Pin> = [("ADIT", Date { year: 2026, month: 1, day: pinned })]
+  if visits.find((pinned, true)) is some(at) {
+    found = Mixing(sites, names, 5, 10, pins: pins).estimate(sites[0].samples[0])
+    expect found?.first.water.positive == (at + 1) * 1_000_000
+  } else if visits.has((pinned, false)) {
+    expect Mixing(sites, names, 5, 10, pins: pins) fails :only_flagged_on("Adit", _)
+  } else {
+    expect Mixing(sites, names, 5, 10, pins: pins) fails :no_complete_sample_on("Adit", _)
+  }
+}
