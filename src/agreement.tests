@@ -28,6 +28,7 @@ fn contents_of(given: Survey, is_mixed: Bool) -> Figure {
       tolerance,
       percent(given.max_misfit),
       fitted,
+      given.pins,
     )
   }
 
@@ -155,10 +156,26 @@ test "a link has an arrow to the later sample, unless the marks would hide it" (
   }
 }
 
+// The first source that can't be used is the one that's complained of.
+fn expect_refusal(given: Survey) {
+  site = sources.first_where(site => not given.can_use(site)) else panic("it can't be mixed")
+  visits = given.history(site)
+  day = given.pinned_day(site)
+  if visits.is_empty() {
+    expect figure_of(given, is_mixed: true) fails :unknown_site(_)
+  } else if day is none {
+    expect figure_of(given, is_mixed: true) fails :no_balanced_sample(_)
+  } else if visits.any(visit => visit.date == day and visit.blank is none) {
+    expect figure_of(given, is_mixed: true) fails :only_flagged_on(_, _)
+  } else {
+    expect figure_of(given, is_mixed: true) fails :no_complete_sample_on(_, _)
+  }
+}
+
 test "each share is the model's, and its bar shows the same" (seed: u32) {
   given = either_survey(seed)
   if not given.can_mix() {
-    expect figure_of(given, is_mixed: true) fails :unknown_site(_) | :no_balanced_sample(_)
+    expect_refusal(given)
     return
   }
 
@@ -247,6 +264,28 @@ test "an ion that isn't a tracer never changes a share" (seed: u32) {
   // The first four cells are the date, the charges and the imbalance.
   expect table_of(changed).map(cells => copy cells[min(4, cells.size)..])
     == table_of(given).map(cells => copy cells[min(4, cells.size)..])
+}
+
+// The CSV's rows for the sites that aren't sources.
+fn estimate_rows(given: Survey) -> List<List<Text>> {
+  csv_of(given, is_mixed: true).filter(row => row[7] == "")
+}
+
+test "a pinned source's samples from other days never change an estimate" (seed: u32) {
+  given =
+    (if each(false, true) { traced_survey(seed) } else { random_survey(seed) }).with_pins(seed)
+  if not given.can_mix() { return }
+  var changed = copy given
+  for (site, day) in given.pins {
+    changed.visits.retain(visit => visit.site != site or visit.date == day)
+
+    // Now it has a twin of every sample from another day, which would be the nearest to it.
+    for visit in given.visits {
+      if visit.date != day { changed.visits.push(Visit { ..visit, site }) }
+    }
+  }
+
+  expect estimate_rows(changed) == estimate_rows(given)
 }
 
 test "a mixing line joins each pair of source samples that an estimate used" (seed: u32) {
@@ -363,6 +402,21 @@ test "the random surveys with tracers have shares, and every reason for none" {
   estimates = mixed.flat_map(given => given.visits.filter_map(visit => given.estimate(visit)))
   reasons = estimates.map(found => if found.verdict is :withheld(reason) { reason } else { "" })
   expect Set.of(reasons).size == 6
+}
+
+test "the random surveys with pins have the awkward cases in them" {
+  surveys = List.filled_by(300, seed => random_survey(u32(seed)).with_pins(u32(seed)))
+  mixed = surveys.filter(given => given.can_mix())
+  expect mixed.size > 75 and mixed.any(given => given.pins.size == 2)
+  expect mixed.any(given => estimate_rows(given) != estimate_rows(Survey { ..given, pins: [] }))
+
+  // For each pin, whether each complete sample from its day is flagged.
+  days = surveys.flat_map(given => given.pins.map(((site, day)) => {
+    visits = given.history(site).filter(visit => visit.date == day and visit.blank is none)
+    visits.map(visit => given.is_flagged(visit))
+  }))
+
+  expect days.has([]) and days.has([true]) and days.has([true, false]) and days.has([false, false])
 }
 
 // What the figure's table should say of a row of the CSV.

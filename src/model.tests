@@ -26,13 +26,14 @@ const known_ions: List<Ion> = [
 // A row of the samples file. Each ion's level is in µeq/L, and `blank` is one that's not measured.
 pub data Visit { site: Text, date: Date, levels: List<Int>, blank: Int? }
 
-// `tracers` has the names that are given after --tracer.
+// `tracers` has the names that are given after --tracer, and `pins` what's given after --pin.
 pub data Survey {
   ions: List<Ion>,
   visits: List<Visit>,
   tolerance: Int,
   max_misfit: Int,
   tracers: List<Text> = [],
+  pins: List<(Text, Date)> = [],
 }
 
 pub const sources: [Str; 2] = ["Site 0", "Site 1"]
@@ -95,9 +96,25 @@ pub fn traced_survey(seed: u32) -> Survey {
   given
 }
 
-// A test that calls this runs with tracers, and again without.
+// The same survey with one source pinned or both, in no order. A pin's day is usually one on which
+// its source was sampled, and more often than not one with a balanced sample.
+pub fn Survey.with_pins(self, seed: u32) -> Survey {
+  var given = copy self, rng = random.new(seed)
+  for site in sources {
+    own = @history(site).filter(visit => @is_balanced(visit) or rng.below(2) == 0)
+    visits = if own.is_empty() or rng.below(8) == 0 { @visits } else { own }
+    given.pins.push((site, visits[rng.below(visits.size)].date))
+  }
+
+  rng.shuffle(edit given.pins)
+  given.pins.truncate(1 + rng.below(2))
+  given
+}
+
+// A test that calls this runs with tracers and without, and each of those with pins and without.
 pub fn either_survey(seed: u32) -> Survey {
-  if each(false, true) { traced_survey(seed) } else { random_survey(seed) }
+  given = if each(false, true) { traced_survey(seed) } else { random_survey(seed) }
+  if each(false, true) { given.with_pins(seed) } else { given }
 }
 
 pub fn Survey.ion_file(self) -> Text {
@@ -192,12 +209,25 @@ pub fn Survey.is_balanced(self, visit: Visit) -> Bool {
   visit.blank is none and not @is_flagged(visit)
 }
 
-pub fn Survey.can_mix(self) -> Bool {
-  sources.all(site => @history(site).any(visit => @is_balanced(visit)))
+pub fn Survey.can_mix(self) -> Bool { sources.all(site => @can_use(site)) }
+
+pub fn Survey.can_use(self, site: Str) -> Bool {
+  if @pinned_day(site) is some(day) { return @first_balanced(site, day) is not none }
+  @history(site).any(visit => @is_balanced(visit))
+}
+
+pub fn Survey.pinned_day(self, site: Str) -> Date? { @pins.first_where(pin => pin.0 == site)?.1 }
+
+fn Survey.first_balanced(self, site: Str, date: Date) -> Visit? {
+  @visits.first_where(visit => visit.site == site and visit.date == date and @is_balanced(visit))
 }
 
 // The sample that stands for a source on this date. `min_by` returns the first of those that tie.
 fn Survey.stand_in(self, site: Str, date: Date) -> Visit {
+  if @pinned_day(site) is some(day) {
+    return @first_balanced(site, day) else panic("the survey can be mixed")
+  }
+
   usable = @visits.filter(visit => visit.site == site and @is_balanced(visit))
   usable.min_by(visit => (time.days_between(visit.date, date).abs(), visit.date))
     else panic("the survey can be mixed")
