@@ -41,6 +41,14 @@ expect_exit 0 "$PROGRAM" "$example/samples.csv" --ions "$example/ions.csv" --mix
   --tracer Mg --tracer SO4 --csv -o shares.csv
 expect_text shares.csv 'Road bridge,3,2025-12-10,7.516,7.495,0.15,,,3.4,0.67,Mg,2025-12-10,2025-09-10,2.339,-0.075,96.183,-0.019,0.045,4.116,0.114,147.496'
 
+# The run with a pin that README.md shows.
+expect_exit 0 "$PROGRAM" "$example/samples.csv" --ions "$example/ions.csv" --mix Adit Upstream \
+  --pin Upstream 2025-09-10 -o pinned.svg
+expect_samples pinned.svg 19
+[ "$(grep -c ' and 2025-09-10<' pinned.svg)" = 9 ]
+[ "$(grep -c 'No share: ' pinned.svg)" = 4 ]
+[ "$(grep -c 'No share: ' figure.svg)" = 2 ]
+
 # XML forbids control characters, even escaped ones.
 { cat "$example/samples.csv"; printf '"<A\001&""é\n]]>",2026-01-01,1,1,1,1,1,1,1,1\n'; } > odd.csv
 expect_exit 0 "$PROGRAM" odd.csv --ions "$example/ions.csv" --title '</title>&nbsp;'
@@ -62,6 +70,9 @@ expect_samples large.svg 30240
 expect_exit 0 "$PROGRAM" large.csv --ions "$example/ions.csv" --mix Adit Upstream --tracer Mg --tracer SO4 --csv
 [ "$(wc -l < out)" -eq 30241 ]
 [ "$(grep -c '^Weir,.*,25\.0,.*\(,0\.000\)\{8\}$' out)" = 10080 ]
+expect_exit 0 "$PROGRAM" large.csv --ions "$example/ions.csv" --mix Adit Upstream --csv \
+  --pin Upstream 2019-12-28 --pin Adit 1990-01-01
+[ "$(grep -c '^Weir,.*,25\.0,.*,1990-01-01,2019-12-28,' out)" = 10080 ]
 
 expect_exit 2 "$PROGRAM" missing --ions "$example/ions.csv"
 expect_text err 'no such file or folder'
