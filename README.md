@@ -16,6 +16,7 @@ doesn't balance, and winter road salt spoils the fit at the bridge.
 |-|-|
 | `--ions FILE` | The ion table, which is required. |
 | `--mix SITE SITE` | The two sources. Each other sample gets the share that's from the first. The table says which is first. |
+| `--pin SITE DATE` | Takes that source from that day's sample in every estimate, in place of the nearest. It needs `--mix`, and may be given once for each source. |
 | `--tracer ION` | An ion to fit the shares on, given once for each. It needs `--mix`, and at least two different ions. Without it, every ion is fitted. |
 | `--tolerance PERCENT` | The largest imbalance that isn't flagged. 5 by default. |
 | `--max-misfit PERCENT` | The largest misfit that still gives a share. 10 by default. It also sets how different the sources must be. |
@@ -23,9 +24,27 @@ doesn't balance, and winter road salt spoils the fit at the bridge.
 | `--csv` | Writes the table as CSV instead of the figure. |
 | `-o FILE` | Saves the figure or the CSV instead of printing it. |
 
-It exits with 1 for a mistake in the data, the sources or a tracer's name, with 2 for a wrong option
-or a file that can't be read, and with 3 if the output can't be written. Flagged samples aren't an
-error.
+It exits with 1 for a mistake in the data, the sources or a tracer's name, or a pinned day with no
+usable sample. It exits with 2 for a wrong option or a file that can't be read, and with 3 if the
+output can't be written. Flagged samples aren't themselves an error.
+
+## Pinning a source
+
+The nearest sample isn't always the one to trust, as when it was taken after road salting. To choose
+the day yourself, give it as it's written in the samples:
+
+    tmp/main example/samples.csv --ions example/ions.csv --mix Adit Upstream \
+      --pin Upstream 2025-09-10 -o piper.svg
+
+Shares, misfits, reasons, changes and mixing lines now all follow that sample, with or without
+tracers, and the table and the CSV give its date. The source's other samples keep their marks, links
+and rows. The adit has no pin here, so it still goes by the nearest date.
+
+**A pin can't choose a flagged sample.** It takes the first in the file from that day that's complete
+and balanced. If there's none, the run stops, and says whether they were flagged.
+
+A pin also hides any real change in the source. In the example, the upstream water drifts, and this
+pin costs both samples of June 2026 their shares.
 
 ## Tracers
 
@@ -101,7 +120,8 @@ Names match in any letter case, and any run of white space inside one matches a 
 - An ion's **charge** in meq/L is its concentration ÷ its mass × the size of its charge.
 - The **imbalance** is (positive − negative) ÷ (positive + negative).
 - The **share** is the part of the volume that's from the first source, by a least-squares fit of
-  each fitted ion's meq/L. Each source is represented by its balanced sample that's nearest in date.
+  each fitted ion's meq/L. Each source is represented by its balanced sample that's nearest in date,
+  unless it's pinned.
 - The **misfit** is the difference between that blend and the sample, summed over the ions, as a
   percentage of the sample's total charge.
 - The sources are **too alike** for a share if their difference, summed over the ions as a
@@ -129,9 +149,12 @@ misfit rises. A close fit shows that a stream could be such a mixture, and not t
 - The legend pairs each of the first 12 sites with its own name. The table has one row for each
   sample, below its site's name, and a mark there has the same site, number and flag as the diagram's.
   Each source's name is drawn with its role, first or second, in the order of the estimates.
-- A source is all of the named site's balanced samples, and no others. The one that stands for it is
-  the nearest in date, and of those that tie, the earliest. Two different sites are accepted as
-  sources whenever each has a balanced sample.
+- A source with no pin is all of the named site's balanced samples, and no others. The one that
+  stands for it is the nearest in date, and of those that tie, the earliest. Two different sites are
+  accepted as sources exactly when each has a balanced sample, from its pinned day if it has one.
+- Every estimate takes a pinned source from its first balanced sample of the pinned day. Adding,
+  removing or changing its samples from other days never changes a share, a misfit or the reason for
+  having none.
 - With `--mix`, a sample's row gets that sample's estimate, unless it's flagged, incomplete or from
   a source. Those get none.
 - A share is given only if it's between 0 and 1, and blending the sources in that share comes
@@ -159,6 +182,7 @@ but not what SVG or CSV it writes, or that this ends up in the file.
 
 - Reading the options and the CSV and passing them on, skipping empty rows, matching names, filing
   each row under its site and date, and that a row with all of its values counts as complete.
+- Refusing a wrong `--pin`, and the message for a pinned day with no usable sample.
 - Keeping each ion's mg/L, converting it to charge, and choosing an ion's corner.
 - Turning a point into pixels, and a site into a colour and a shape.
 - The axes, arrows, key and mixing lines, the table's words, numbers and bars, cutting long names
@@ -167,9 +191,9 @@ but not what SVG or CSV it writes, or that this ends up in the file.
 - The CSV's order, headings, cells, rounding and quotes, and that they agree with the figure's table.
 
 The tests read finished figures and CSV back and compare them with a separate model, on random
-surveys of up to 13 ions and 20 sites, with repeated dates, blanks, flagged samples and tracers. They
-also run 30,000 samples through the built program. No test shows the figure in a browser, so the
-effect of its style sheet, such as picking out a sample's marks, isn't checked.
+surveys of up to 13 ions and 20 sites, with repeated dates, blanks, flagged samples, tracers and pins.
+They also run 30,000 samples through the built program. No test shows the figure in a browser, so
+the effect of its style sheet, such as picking out a sample's marks, isn't checked.
 
 **Checked at run time:** that no ion is in the wrong sign's triangle, that the waters in a fit have
 the same number of ions, and overflow and indexes.
