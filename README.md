@@ -134,66 +134,81 @@ misfit rises. A close fit shows that a stream could be such a mixture, and not t
 
 ## What's proved, and what's tested
 
-**Proved** for every input, starting from each ion's charge rounded to a millionth of a meq/L:
+The rules below are **proved** for every input, within the limits that follow them.
 
-- There are as many samples as rows that were read, and a sample with a blank is never complete.
-  Each ion is read from the column with its name, which is never that of the sites or the dates.
-  Putting a site's samples in order loses none, and leaves them by date, with those from one day in
-  the order that they came in.
-- A sample's marks are flagged exactly when its charges disagree by more than the tolerance.
-- A complete sample gets exactly three marks, one inside each panel, with its own site, number and
-  flag. An incomplete one gets none. The triangles' marks are at its shares of charge, and the
-  diamond's is where their projections meet.
-- A site with two or more complete samples is linked in each panel, through all of its own marks in
-  date order, and no others.
-- The legend pairs each of the first 12 sites with its own name. The table has one row for each
-  sample, below its site's name, and a mark there has the same site, number and flag as the diagram's.
-  Each source's name is drawn with its role, first or second, in the order of the estimates.
-- A source with no pin is all of the named site's balanced samples, and no others. The one that
-  stands for it is the nearest in date, and of those that tie, the earliest. Two different sites are
-  accepted as sources exactly when each has a balanced sample, from its pinned day if it has one.
-- Every estimate takes a pinned source from its first balanced sample of the pinned day. Adding,
-  removing or changing its samples from other days never changes a share, a misfit or the reason for
-  having none.
-- With `--mix`, a sample's row gets that sample's estimate, unless it's flagged, incomplete or from
-  a source. Those get none.
-- A share is given only if it's between 0 and 1, and blending the sources in that share comes
-  within the misfit limit of the sample, in the fitted ions. It's the least-squares share, to a
-  millionth. It's withheld only if it's out of range, the fit is poor, the sources are too alike or
-  the sample has none of the tracers.
-- The tracers are just the ions that were named, and are refused only if one isn't in the ion table.
-  Another ion never changes a share, a misfit or the reason for having none, so long as the same
+Samples:
+
+- Each row that's read becomes one sample, and a sample with a blank is never complete.
+- Each ion is read from the column with its name, and never from the sites' or the dates' column.
+- Sorting a site's samples by date loses none, and those from one day keep their order.
+
+The figure and the CSV:
+
+- A complete sample gets exactly three marks, one inside each panel, and an incomplete one gets none.
+  The triangles' marks are at its shares of charge, and the diamond's is projected from those two.
+- Its marks, in the diagram and the table, have its own site and number. They're flagged exactly
+  when its charges disagree by more than the tolerance.
+- In each panel, a site's marks are all linked in date order, and never to another site's.
+- The legend pairs each of the first 12 sites with its own name.
+- The table and the CSV each have one row for every sample, under its own site and number.
+- With `--mix`, each row gets its own sample's estimate. A sample that's flagged, incomplete or from
+  a source gets none.
+- The table calls the sources first and second in the same order as the estimates do.
+
+Sources:
+
+- Two different sites are accepted as sources exactly when each has a balanced sample. For a pinned
+  source, it must be from the pinned day.
+- Without a pin, an estimate uses the source's balanced sample that's nearest in date. A tie goes to
+  the earlier one.
+- With a pin, every estimate uses the source's first balanced sample of the pinned day. Its samples
+  from other days never change a share, a misfit or the reason for having no share.
+
+Shares:
+
+- A share is given only if it's between 0 and 1, and that blend of the sources is within the misfit
+  limit of the sample, in the fitted ions. It's the least-squares share, to a millionth.
+- An estimate lacks a share only if that share is out of range or fits poorly, the sources are too
+  alike, or the sample has no charge in the tracers.
+- Sources are called too alike exactly as "The method" says, and then give no share. With a misfit
+  limit of up to 25%, that includes any two that would each pass as a close fit for the other.
+- The tracers are just the ions that were named, and each must be in the ion table. Another ion's
+  values never change a share, a misfit or the reason for having no share, so long as the same
   samples stay complete and balanced.
-- Sources that are too alike give no share, and no others are found to be so. With a misfit limit of
-  up to 25%, no share comes from two sources that would each pass as a close fit for the other.
-- The CSV has one row for each sample, made from its own site, number and estimate, as the table's
-  is.
-- The worst ion is the fitted one that's furthest from the blend, and the earliest of those that
-  tie. There's one unless the fit is exact, or has no misfit.
-- An estimate has changes exactly when it has a share. Each is the sample's mg/L minus that share's
-  blend, in floating point.
+- Where there's a misfit above 0, the worst ion is the fitted one that's furthest from the blend. A
+  tie goes to the earlier in the ion table.
+- An estimate has changes exactly when it has a share. Each is the sample's mg/L minus that blend's,
+  in floating point.
 
-**Where the proofs stop.** They cover calls that return, so they don't rule out a crash. They begin
-after the CSV has been split into rows and cells. They end at the calls that draw a mark, a link, a
-legend entry, a site's name, a row or a share: they show that each is made with the right values,
-but not what SVG or CSV it writes, or that this ends up in the file.
+**Where the proofs stop:**
+
+- **They hold for rounded charges, and not for the file's own numbers.** Each ion's charge is first
+  rounded to a millionth of a meq/L. That hardly matters for the major ions. But if the tracers are
+  all as dilute as a few µg/L, a share can be far off while its misfit is near 0, and a sample can
+  be said to have none of them. REVIEWS.md has an example.
+- They begin after a file has been split into rows and cells.
+- They end where a mark, a link, a name or a row is about to be written. They show that it's given
+  the right sample and estimate, but not what text is written for it, or that this reaches the file.
+- They don't rule out a crash.
 
 **Only tested:**
 
 - Reading the options and the CSV and passing them on, skipping empty rows, matching names, filing
   each row under its site and date, and that a row with all of its values counts as complete.
-- Refusing a wrong `--pin`, and the message for a pinned day with no usable sample.
+- Refusing a wrong `--pin` or `--tracer` option, such as a single tracer, and the message for a pinned
+  day with no usable sample.
 - Keeping each ion's mg/L, converting it to charge, and choosing an ion's corner.
 - Turning a point into pixels, and a site into a colour and a shape.
 - The axes, arrows, key and mixing lines, the table's words, numbers and bars, cutting long names
   short, and putting the SVG together and saving it.
 - The lines that name the tracers.
-- The CSV's order, headings, cells, rounding and quotes, and that they agree with the figure's table.
+- The CSV's order, headings, rounding and quotes, that each cell has the right value or is empty, and
+  that the CSV agrees with the figure's table.
 
 The tests read finished figures and CSV back and compare them with a separate model, on random
 surveys of up to 13 ions and 20 sites, with repeated dates, blanks, flagged samples, tracers and pins.
 They also run 30,000 samples through the built program. No test shows the figure in a browser, so
-the effect of its style sheet, such as picking out a sample's marks, isn't checked.
+nothing checks that its text fits on the page, or that pointing at a mark picks out the other two.
 
 **Checked at run time:** that no ion is in the wrong sign's triangle, that the waters in a fit have
 the same number of ions, and overflow and indexes.
