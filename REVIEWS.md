@@ -63,7 +63,7 @@ Rename Upstream as follows, on one line, and give that name as the second after 
 
 ### For the owner to decide
 
-I saw each of these. None breaks a written rule, but each could hurt a user.
+I saw each of these. An owner could fairly have wanted them, but each could hurt a user.
 
 - **Ditto marks lose samples silently.** If a remarks column has a lone `"` in two rows, CSV reads all
   between them as one cell. Of four samples, with the marks in the first and third, the second and
