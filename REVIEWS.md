@@ -86,3 +86,76 @@ I saw each of these. An owner could fairly have wanted them, but each could hurt
 - **A second `--mix` silently replaces the first,** though a second `--pin` for a source is refused.
 - Already settled, and still so: a source's sample from 30 years away is used, sources that are 16%
   apart give a share of 50.0%, and a site named `=1+1` goes into the CSV unaltered.
+
+## 2027-01-07, of 0b24657
+
+A second review of the same code, which looked where the first didn't. That one's two bugs are still
+open, and aren't repeated here.
+
+**Tried:** 500 orders and spellings of one command line, odd option values and file names, a full or
+closed output, a write that fails halfway, and 20 runs saving to one file at once. Every Unicode
+character in a site's name, through an XML parser and a CSV reader, and every letter against its
+other case. Byte-order marks, the line numbers in errors, and 3,000 copies of the example with
+extreme values, masses and charges, of which 980 were accepted. In Chromium: pointing at each of the
+example's marks, printing a year of weekly samples, a figure of 4,680 samples, samples at the
+corners, long ion names and a Hebrew site name. Nothing panicked, and no file was damaged.
+
+### Bug
+
+**3. A Turkish name in capitals becomes a second site, which gives a wrong share with no warning.**
+
+ions.csv:
+
+    ion,mass,charge
+    Ca,40,2
+    Mg,24,2
+    Na,23,1
+    HCO3,61,-1
+    SO4,96,-2
+    Cl,35.5,-1
+
+samples.csv:
+
+    site,date,Ca,Mg,Na,HCO3,SO4,Cl
+    Kızıl,2025-01-10,200,120,23,0,960,35.5
+    KIZIL,2026-01-10,110,60,23,30.5,480,35.5
+    Upstream,2026-01-10,20,0,23,61,0,35.5
+    Weir,2026-01-10,65,30,23,45.75,240,35.5
+
+Run:
+
+    tmp/main samples.csv --ions ions.csv --mix Kızıl Upstream --csv
+
+- **Right:** one site, Kızıl, with two samples, and 50.0% for Weir from that of 2026-01-10. `KIZIL` is
+  `Kızıl` in capitals, and README.md and NOTES.md say that names match in any letter case. Spelled
+  `Kizil`, it gets that answer.
+- **Seen:** two sites. Weir gets **25.0% with a misfit of 0.00%**, from the year-old sample, and the
+  source's own second sample gets a share of 50.0%. The run exits with 0. `--mix Kızıl KIZIL` is
+  accepted as two sources.
+- **Reach:** `Derin galeri` and `DERİN GALERİ` split in the same way. I found no other letters that
+  do, so it needs a name with Turkish or Azerbaijani i's, written in two cases.
+
+### For the owner to decide
+
+I saw each of these. An owner could fairly have wanted them, but each could hurt a user. Where no
+other is given, the sources are bug 1's Adit and Upstream, without Cs and Tl.
+
+- **A minor tracer can't spoil a fit, even when it's well measured.** With `--tracer SO4 --tracer Li`,
+  and Li of 2 mg/L at the adit and 0.01 upstream, a gypsum spring with 492 mg/L of SO4 and upstream's
+  Li got 50.0%, with a misfit of 1.42%. Its Li says 0%, and is a hundredth of that blend's. The misfit
+  is a part of the tracers' total charge, so this is in effect the single tracer that's refused.
+- **A small share can be false, though it's shown to two figures.** Upstream's water with more Ca and
+  HCO3 and *less* SO4 (`68,12,23,268.4,20,17.75`) got 0.22% from the adit, with a misfit of 8.62%.
+- **A curly apostrophe makes a second site.** With `Miner's adit` and `Miner’s adit` as the names in
+  bug 3, Weir also gets 25.0% for 50.0%. So it does with `Πηγή` and `ΠΗΓΗ`, since Greek capitals drop
+  their accents.
+- **A cut axis label can hide an ion in the wrong corner.** README.md says to check the labels, but
+  they stop at 40 characters. With carbonate in the table, `ANC` went to an axis that read "Chloride,
+  dissolved + Nitrate, dissolve…", so only a tooltip showed that the bicarbonate was plotted as Cl.
+- **A misspelled `corner` heading, such as `corners`, is ignored without a note,** and its choices
+  with it. An unknown column of the samples does get a note.
+- **A covered flag rings the wrong sample.** Where a site's flagged sample 2 and balanced sample 3 have
+  the same makeup, all three panels show a solid 3 inside the red ring. The table is right. Even in
+  the example, pointing at the middle of 6 of the 57 marks picks out a sample that covers them.
+- **"The fit is poor" speaks only for the least-squares share.** `212.85,38.69,35.79,108.33,544.43,81.81`
+  got no share, with a misfit of 11.71%, though a blend of 55.6% is within the limit, at 9.90%.
