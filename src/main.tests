@@ -627,3 +627,49 @@ test "a name that looks like a formula can be pinned, and goes into the CSV unal
     expect result.exit_code == 0 and result.stdout.lines()[1].starts_with("{name},1,2026-01-10,")
   })
 }
+
+const trace_header = "site,date,Ca,Mg,Na,HCO3,SO4,Cl,Cs,Tl\n"
+
+test "tracers of a microgram per litre or less give true shares" with scenarios {
+  with_tool(() => {
+    write_inputs(
+      "{round_ions}\nCs,132.9,1\nTl,204.4,1",
+      trace_header + """
+        Adit,2026-01-10,280,60,46,0,960,35.5,0.0008,0.0012
+        Upstream,2026-01-10,60,12,23,244,24,17.75,0.00002,0.00001
+        Weir,2026-01-10,82,16.8,25.3,219.6,117.6,19.525,0.000098,0.000129
+        Ford,2026-01-10,71,14.4,24.15,231.8,70.8,18.6375,0.000059,0.0000695
+        """,
+    )
+    listed = readback.rows(piper("--mix Adit Upstream --tracer Cs --tracer Tl").stdout)
+    expect listed[6].cells[4..6] == ["10.0%", "0.00%"]
+    expect listed[8].cells[4..6] == ["5.0%", "0.00%"]
+  })
+}
+
+const plain_mixing_header = mixing_header.replace("Fe change,", "")
+
+test "dilute tracers give true misfits, worst ions and reasons" with scenarios {
+  with_tool(() => {
+    write_inputs(
+      "{round_ions}\nCs,125,1\nTl,200,1",
+      trace_header + """
+        Adit,2026-01-10,280,60,48.3,0,960,35.5,0.0005125,0.00164
+        Upstream,2026-01-10,60,12,25.3,244,24,17.75,0.0000125,0.00004
+        Weir,2026-01-10,115,24,31.05,183,258,22.1875,0.0001425,0.000436
+        Weir,2026-02-10,115,24,31.05,183,258,22.1875,0.0002375,0.00036
+        Weir,2026-03-10,71,14.4,26.45,231.8,70.8,18.6375,0.00004,0.000118
+        Weir,2026-04-10,60,12,25.3,244,24,17.75,<0.00001,0
+        """,
+    )
+    expect_csv("--mix Adit Upstream --tracer Cs --tracer Tl", [
+      "{plain_mixing_header},Cs change,Tl change",
+      `Adit,1,2026-01-10,21.100,21.000,0.24,,first,,,,,,,,,,,,,`,
+      `Upstream,1,2026-01-10,5.100,5.000,1.00,,second,,,,,,,,,,,,,`,
+      `Weir,1,2026-01-10,9.100,9.000,0.56,,,25.0,1.81,Cs,2026-01-10,2026-01-10,0.000,0.000,0.000,0.000,0.000,0.000,0.000,0.000`,
+      `Weir,2,2026-02-10,9.100,9.000,0.56,No share: the fit is poor,,,32.44,Cs,2026-01-10,2026-01-10,,,,,,,,`,
+      `Weir,3,2026-03-10,5.900,5.800,0.86,,,5.0,3.30,Cs,2026-01-10,2026-01-10,0.000,0.000,0.000,0.000,0.000,0.000,0.000,0.000`,
+      `Weir,4,2026-04-10,5.100,5.000,1.00,No share: it has none of the tracers,,,,,2026-01-10,2026-01-10,,,,,,,,`,
+    ])
+  })
+}
