@@ -2,10 +2,7 @@
 
 ## Open questions about the spec
 
-- **Should a pin be able to choose a flagged sample?** The ticket for `--pin` says the day's first
-  "complete" sample, but SPEC.md keeps flagged samples out of mixing estimates (rule 2), and that
-  wins. So a pin passes over a flagged sample to the day's first balanced one, and exits with 1 if
-  there's none. To use a flagged sample, raise `--tolerance`.
+None.
 
 ## Rules that must always hold
 
@@ -16,7 +13,8 @@
 4. A mark is where the sample's shares of charge put it, and the diamond's is projected from the
    other two.
 5. A mixing share is reported only when it's between zero and one, and blending the sources in
-   that share comes close to the sample in the ions that are fitted.
+   that share comes close to the sample in the ions that are fitted. That's in the file's own
+   numbers, however dilute they are, and rounding may tip only a near tie.
 6. A site's samples are linked in date order, and never to another site's.
 7. No sample goes missing: each one is listed, with the reason for any mark or share that it lacks.
 8. Replacing a space in a name by other white space never changes a sample's site, or any share.
@@ -55,16 +53,17 @@
 - `--tolerance` and `--max-misfit` are 5% and 10% by default. They're from 0 to 100, with at most
   two decimal places.
 - An imbalance or a misfit that's exactly at its limit passes. Both are shown rounded away from 0.
-  They, and the sources' difference, are worked out from charges and shares that are rounded to
-  millionths, which can tip an exact tie.
+  An imbalance is worked out from charges that are rounded to millionths of a meq/L, and a misfit
+  from a share that's rounded to a millionth, which can tip an exact tie.
 - A share that's outside 0 to 1 by any amount isn't reported, and is never moved into range.
 - A sample that would pass for either source keeps its share, so long as the sources aren't too
   alike. If they're 16% apart, a sample halfway between them is within 10% of both, and gets 50.0%.
 - The tracers' order doesn't matter, and a repeat counts once. Fewer than two different names, or
   `--tracer` without `--mix`, exits with 2 before any file is read. A name that isn't in the ion
   table exits with 1.
-- A sample with no charge in any tracer gets "No share: it has none of the tracers", and no misfit.
-  Of the fit's reasons, only "too alike" comes before that one.
+- "No share: it has none of the tracers" and "No share: the tracers are too dilute" have no misfit.
+  If several of the fit's reasons apply, sources that are too dilute come first, then sources that
+  are too alike, and then a sample with none of the tracers or too little.
 - With `--tracer`, the figure names every tracer just above its table, in the ion table's order and
   spelling. No name is cut short there, and the list takes as many lines as it needs. Commas
   part the names, or semicolons if one of them has a comma.
@@ -86,8 +85,8 @@
   No text is cut short, and a cell that doesn't apply is empty. `--title` has no effect on it.
 - Names go into the CSV unaltered, even one that a spreadsheet may take for a formula.
 - If two fitted ions are equally far from the blend, the earlier in the ion table is `worst_ion`.
-  Rounding to millionths can tip that tie too, and can give a true blend a misfit of 0.01%, and so a
-  worst ion.
+  Rounding can tip that tie too. A true blend whose share isn't a whole number of millionths, such
+  as a third, can get a misfit of 0.01%, and so a worst ion.
 - A change is worked out from the file's own mg/L and the share to a millionth. It's rounded to
   three decimals, with a half going away from 0, and is never `-0.000`.
 - `--out` refuses to replace an input, and saves the whole figure or CSV, or nothing.

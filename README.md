@@ -65,6 +65,11 @@ flags, marks and mixing lines still use every ion.
 fewer the tracers, the easier it is to get. If a tracer does react, the share and every change can be
 wrong while the misfit stays small.
 
+Dilute tracers are fitted as accurately as major ions, **down to 1e-15 meq/L** in all, which is about
+0.0000001 ng/L of caesium. If the sample or the stronger source has some of the tracers, but less than
+that, the table says "No share: the tracers are too dilute". A sample has "none of the tracers" only
+if each is 0 or written with `<`.
+
 ## The table as CSV
 
 There's a header, and then a row for each sample, in the table's order. Its numbers are the figure's,
@@ -169,9 +174,11 @@ Shares:
 - A share is given only if it's between 0 and 1, and that blend of the sources is within the misfit
   limit of the sample, in the fitted ions. It's the least-squares share, to a millionth.
 - An estimate lacks a share only if that share is out of range or fits poorly, the sources are too
-  alike, or the sample has no charge in the tracers.
-- Sources are called too alike exactly as "The method" says, and then give no share. With a misfit
-  limit of up to 25%, that includes any two that would each pass as a close fit for the other.
+  alike, the sample has no charge in the tracers, or it or the stronger source has under 1e-15 meq/L
+  of them. A sample that has so little never gets a share.
+- Unless they're that dilute, sources are called too alike exactly as "The method" says, and then give
+  no share. With a misfit limit of up to 25%, no share comes from two that would each pass as a close
+  fit for the other.
 - The tracers are just the ions that were named, and each must be in the ion table. Another ion's
   values never change a share, a misfit or the reason for having no share, so long as the same
   samples stay complete and balanced.
@@ -182,10 +189,10 @@ Shares:
 
 **Where the proofs stop:**
 
-- **They hold for rounded charges, and not for the file's own numbers.** Each ion's charge is first
-  rounded to a millionth of a meq/L. That hardly matters for the major ions. But if the tracers are
-  all as dilute as a few µg/L, a share can be far off while its misfit is near 0, and a sample can
-  be said to have none of them. REVIEWS.md has an example.
+- **They hold for rounded charges, and not for the file's own numbers.** For marks and flags, each
+  ion's charge is first rounded to a millionth of a meq/L. For a fit, it's rounded to 13 figures, and
+  no finer than 1e-24 meq/L. So that this doesn't tip a tie, a misfit or the sources' difference is
+  let off a hundred-billionth of the total charge, and 1e-24 meq/L for each ion.
 - They begin after a file has been split into rows and cells.
 - They end where a mark, a link, a name or a row is about to be written. They show that it's given
   the right sample and estimate, but not what text is written for it, or that this reaches the file.
@@ -198,6 +205,8 @@ Shares:
 - Refusing a wrong `--pin` or `--tracer` option, such as a single tracer, and the message for a pinned
   day with no usable sample.
 - Keeping each ion's mg/L, converting it to charge, and choosing an ion's corner.
+- That shares and reasons hold in the file's own numbers, with tracers from 10,000 mg/L down to 1e-30,
+  and that only 0 or `<` counts as none of a tracer.
 - Turning a point into pixels, and a site into a colour and a shape.
 - The axes, arrows, key and mixing lines, the table's words, numbers and bars, cutting long names
   short, and putting the SVG together and saving it.

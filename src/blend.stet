@@ -4,62 +4,78 @@
 // mix in proportion to volume: a little strong seepage moves a mark most of the way.
 //
 // Here a water is just those charges, in the ion table's order. An ion that isn't fitted has 0.
-import ./water { Charge, Hundredths, Percent, Share, whole }
+import big { Integer }
+import ./water { FineCharge, Percent, Share, whole }
 
 // Sources that differ by no more than the misfit limit can't be told apart, so any share would fit.
 // For that purpose, the limit is held between these percentages of the stronger one's charge.
 const least_contrast: Percent = 5   // A laboratory's usual error.
 const ample_contrast: Percent = 25  // A loose limit still gives shares for an adit and a stream.
 
-// A share is the part of the volume that's from the first source. A misfit is how far the blend is
-// from the sample, summed over the ions, as a percentage of the sample's charge.
+// 1e-15 meq/L. A water with less than this in the fitted ions has too few figures for a fit.
+const least_charge = 1_000_000_000
+
+// How far a blend is from the sample, summed over the ions, in hundredths of a percent of the
+// sample's charge. A faint sample's can be too large for an Int.
+pub type Misfit = i128 where it >= 0
+
+// A share is the part of the volume that's from the first source.
 pub type Fit =
-  | close(share: Share, misfit: Hundredths)
-  | poor(best_share: Share, misfit: Hundredths)
+  | close(share: Share, misfit: Misfit)
+  | poor(best_share: Share, misfit: Misfit)
   | beyond_first   // The best share is above 1.
   | beyond_second  // The best share is below 0.
   | sources_alike
   | no_tracers  // The sample has no charge in any ion that's fitted.
+  | too_dilute  // The sample has some, or the stronger source has, but less than `least_charge`.
 
-pub fn Fit.misfit(self) -> Hundredths? {
+pub fn Fit.misfit(self) -> Misfit? {
   match self {
     :close(_, misfit) | :poor(_, misfit) => misfit
-    :beyond_first | :beyond_second | :sources_alike | :no_tracers => none
+    :beyond_first | :beyond_second | :sources_alike | :no_tracers | :too_dilute => none
   }
 }
 
 // The rule, in exact arithmetic. The code below calls none of this.
 
-spec fn level(sample: [Charge], ion: Int) -> Int {
+spec fn level(sample: [FineCharge], ion: Int) -> Int {
   if 0 <= ion < sample.size { sample[ion] } else { 0 }
 }
 
 // The least-squares share is `lean(sample, first, second) / lean(first, first, second)`.
-spec fn lean(sample: [Charge], first: [Charge], second: [Charge]) -> Int {
+spec fn lean(sample: [FineCharge], first: [FineCharge], second: [FineCharge]) -> Int {
   range_list(0, second.size).sum(ion => {
     (level(sample, ion) - level(second, ion)) * (level(first, ion) - level(second, ion))
   })
 }
 
-spec fn contrast(first: [Charge], second: [Charge]) -> Int {
+spec fn contrast(first: [FineCharge], second: [FineCharge]) -> Int {
   range_list(0, first.size).sum(ion => (level(first, ion) - level(second, ion)).abs())
 }
 
+// Rounding the charges can put this much between two waters that the file gives as equal: a unit
+// for each ion, and a hundred-billionth of the total. It's let off, so that a tie isn't tipped.
+spec fn let_off(ion_count: Int, total: Int) -> Int { ion_count + total / 100_000_000_000 }
+
+spec fn is_faint(total: Int) -> Bool { 0 < total < 1_000_000_000 }
+
 // They differ by at most this percentage of the stronger one's charge.
-spec fn are_within(first: [Charge], second: [Charge], limit: Percent) -> Bool {
-  contrast(first, second) * 10_000 <= limit.units * max(first.sum(), second.sum())
+spec fn are_within(first: [FineCharge], second: [FineCharge], limit: Percent) -> Bool {
+  stronger = max(first.sum(), second.sum())
+  (contrast(first, second) - let_off(first.size, stronger)) * 10_000 <= limit.units * stronger
 }
 
-spec fn are_too_alike(first: [Charge], second: [Charge], max_misfit: Percent) -> Bool {
-  are_within(first, second, 5)
-    or (are_within(first, second, max_misfit) and are_within(first, second, 25))
+spec fn are_too_alike(first: [FineCharge], second: [FineCharge], max_misfit: Percent) -> Bool {
+  not is_faint(max(first.sum(), second.sum()))
+    and (are_within(first, second, 5)
+      or (are_within(first, second, max_misfit) and are_within(first, second, 25)))
 }
 
-// How far one ion of the sample is from a blend with this share, in millionths of a Charge.
+// How far one ion of the sample is from a blend with this share, in millionths of a FineCharge.
 spec fn ion_error(
-  sample: [Charge],
-  first: [Charge],
-  second: [Charge],
+  sample: [FineCharge],
+  first: [FineCharge],
+  second: [FineCharge],
   share: Int,
   ion: Int,
 ) -> Int {
@@ -67,30 +83,54 @@ spec fn ion_error(
   (blended - whole * level(sample, ion)).abs()
 }
 
-spec fn blend_error(sample: [Charge], first: [Charge], second: [Charge], share: Int) -> Int {
+spec fn blend_error(
+  sample: [FineCharge],
+  first: [FineCharge],
+  second: [FineCharge],
+  share: Int,
+) -> Int {
   range_list(0, sample.size).sum(ion => ion_error(sample, first, second, share, ion))
 }
 
+// The part of that error that rounding can't account for.
+spec fn sure_error(
+  sample: [FineCharge],
+  first: [FineCharge],
+  second: [FineCharge],
+  share: Int,
+) -> Int {
+  max(blend_error(sample, first, second, share) - whole * let_off(sample.size, sample.sum()), 0)
+}
+
 pub spec fn is_close_blend(
-  sample: [Charge],
-  first: [Charge],
-  second: [Charge],
+  sample: [FineCharge],
+  first: [FineCharge],
+  second: [FineCharge],
   share: Int,
   limit: Percent,
 ) -> Bool {
   0 <= share <= whole
-    and blend_error(sample, first, second, share) * 10_000 <= limit.units * whole * sample.sum()
+    and sure_error(sample, first, second, share) * 10_000 <= limit.units * whole * sample.sum()
 }
 
 // The three waters have to come from the same ion table.
-pub fn fit(sample: [Charge], first: [Charge], second: [Charge], max_misfit: Percent) -> Fit {
+pub fn fit(
+  sample: [FineCharge],
+  first: [FineCharge],
+  second: [FineCharge],
+  max_misfit: Percent,
+) -> Fit {
   require sample.size == first.size == second.size
 
   spec toward = lean(sample, first, second)
   spec span = lean(first, first, second)
+  spec are_sources_faint = is_faint(max(first.sum(), second.sum()))
 
   // Whatever the method, mixing the sources in a reported share gives back nearly the sample.
   claim if result is :close(share, _) { is_close_blend(sample, first, second, share, max_misfit) }
+
+  // No share comes from a sample so faint that rounding could hide a poor fit.
+  claim if result is :close(_, _) { sample.sum() >= 1_000_000_000 }
 
   // It's the least-squares share to the nearest millionth, and was in range before it was rounded.
   claim if result is :close(share, _) {
@@ -99,11 +139,11 @@ pub fn fit(sample: [Charge], first: [Charge], second: [Charge], max_misfit: Perc
 
   // The misfit that goes with a share is that share's, and no misfit contradicts its verdict.
   claim if result is :close(share, misfit) {
-    misfit <= max_misfit and misfit == misfit_of(sample, first, second, share)
+    misfit <= max_misfit.units and misfit == misfit_of(sample, first, second, share)
   }
 
   claim if result is :poor(share, misfit) {
-    misfit > max_misfit and misfit == misfit_of(sample, first, second, share)
+    misfit > max_misfit.units and misfit == misfit_of(sample, first, second, share)
   }
 
   // A share is withheld only for the reason that's given.
@@ -115,7 +155,12 @@ pub fn fit(sample: [Charge], first: [Charge], second: [Charge], max_misfit: Perc
 
   claim (result is :sources_alike) == are_too_alike(first, second, max_misfit)
   claim (result is :no_tracers)
-    == (sample.sum() == 0 and not are_too_alike(first, second, max_misfit))
+    == (sample.sum() == 0
+      and not are_sources_faint
+      and not are_too_alike(first, second, max_misfit))
+  claim (result is :too_dilute)
+    == (are_sources_faint
+      or (is_faint(sample.sum()) and not are_too_alike(first, second, max_misfit)))
   claim if result is :beyond_first { toward > span }
   claim if result is :beyond_second { toward < 0 }
 
@@ -125,58 +170,113 @@ pub fn fit(sample: [Charge], first: [Charge], second: [Charge], max_misfit: Perc
       and is_close_blend(second, first, second, whole, max_misfit))
   }
 
+  if 0 < max(first.sum(), second.sum()) < least_charge { return :too_dilute }
   if are_alike(first, second, max_misfit) { return :sources_alike }
   if sample.sum() == 0 { return :no_tracers }
+  if sample.sum() < least_charge { return :too_dilute }
 
   // Taking one source for the other is wrong by just their difference.
   prove blend_error(first, first, second, 0) == whole * contrast(first, second)
   numerator = project(sample, first, second)
   denominator = project(first, first, second)
-  if numerator < 0 { return :beyond_second }
-  if numerator > denominator { return :beyond_first }
-  share = Int((2 * numerator * whole + denominator) / (2 * denominator))
+  if numerator.compare(Integer.from_int(0)) < 0 { return :beyond_second }
+  if numerator.compare(denominator) > 0 { return :beyond_first }
+  share = nearest_share(numerator, denominator)
   misfit = misfit_of(sample, first, second, share)
-  if misfit <= max_misfit { :close(share, misfit) } else { :poor(share, misfit) }
+  if misfit <= max_misfit.units { :close(share, misfit) } else { :poor(share, misfit) }
 }
 
-fn are_alike(first: [Charge], second: [Charge], max_misfit: Percent) -> Bool {
+fn are_alike(first: [FineCharge], second: [FineCharge], max_misfit: Percent) -> Bool {
   require first.size == second.size
 
-  claim result == are_too_alike(first, second, max_misfit)
+  claim if not is_faint(max(first.sum(), second.sum())) {
+    result == are_too_alike(first, second, max_misfit)
+  }
 
-  var difference = 0
-  for ion, charge in first { difference += (charge - second[ion]).abs() }
+  var difference: i128 = 0
+  for ion, charge in first {
+    invariant difference
+      == range_list(0, ion).sum(done => (level(first, done) - level(second, done)).abs())
+
+    difference += (charge - second[ion]).abs()
+  }
 
   limit = max_misfit.clamp(least_contrast, ample_contrast)
-  difference * 10_000 <= limit.units * max(first.sum(), second.sum())
+  stronger = max(first.sum(), second.sum())
+  (difference - rounding_noise(first.size, stronger)) * 10_000 <= limit.units * stronger
 }
 
-fn project(sample: [Charge], first: [Charge], second: [Charge]) -> i128 {
-  claim result == lean(sample, first, second)
+fn rounding_noise(ion_count: Int, total: i128) -> i128 { ion_count + total / 100_000_000_000 }
 
-  var sum: i128 = 0
-  for ion, base in second { sum += i128(sample[ion] - base) * (first[ion] - base) }
+// A product of two charges is too large for an i128, and a big integer for each would be slow. So
+// each factor is split into two digits of this base, and the products are summed place by place.
+const base = 1 << 50
 
-  sum
+fn project(sample: [FineCharge], first: [FineCharge], second: [FineCharge]) -> Integer {
+  claim result.value() == lean(sample, first, second)
+
+  var high: i128 = 0, middle: i128 = 0, low: i128 = 0
+  for ion, origin in second {
+    invariant (high * base + middle) * base + low == range_list(0, ion).sum(done => {
+      (level(sample, done) - level(second, done)) * (level(first, done) - level(second, done))
+    })
+
+    (a_high, a_low) = digits(sample[ion] - origin)
+    (b_high, b_low) = digits(first[ion] - origin)
+    high += a_high * b_high
+    middle += a_high * b_low + a_low * b_high
+    low += a_low * b_low
+  }
+
+  upper = Integer.from_i128(high).mul_int(base).add(Integer.from_i128(middle))
+  upper.mul_int(base).add(Integer.from_i128(low))
+}
+
+fn digits(number: i128) -> (i128, i128) {
+  claim result.0 * base + result.1 == number
+
+  high = number.floor_div(base)
+  (high, number - high * base)
+}
+
+fn nearest_share(part: Integer, span: Integer) -> Share {
+  claim if 0 <= part.value() <= span.value() {
+    result == (2 * part.value() * whole + span.value()) / (2 * span.value())
+  }
+
+  division = part.mul_int(2 * whole).add(span).div_rem_floor(span.mul_int(2))
+  division?.quotient.to_int() else panic("the sources differ, and the share is in range")
 }
 
 // It's rounded up, so that a poor fit never seems to be just within the limit.
-fn misfit_of(sample: [Charge], first: [Charge], second: [Charge], share: Share) -> Hundredths {
-  spec error = blend_error(sample, first, second, share) * 10_000
-  claim (result.units - 1) * whole * sample.sum() < error <= result.units * whole * sample.sum()
+fn misfit_of(
+  sample: [FineCharge],
+  first: [FineCharge],
+  second: [FineCharge],
+  share: Share,
+) -> Misfit {
+  spec error = sure_error(sample, first, second, share) * 10_000
+  claim (result - 1) * whole * sample.sum() < error <= result * whole * sample.sum()
 
-  var sum = 0
+  var sum: i128 = 0
   for ion, charge in sample {
     invariant sum == range_list(0, ion).sum(done => ion_error(sample, first, second, share, done))
 
     sum += gap(charge, first[ion], second[ion], share)
   }
 
-  Hundredths.units(sum.ceil_div(sample.sum() * (whole / 10_000)))
+  excess = max(sum - whole * rounding_noise(sample.size, sample.sum()), 0)
+  hundredth = sample.sum() * (whole / 10_000)
+  (excess + hundredth - 1) / hundredth
 }
 
 // The ion that's furthest from the blend, or none if the sample is exactly that blend.
-pub fn worst_ion(sample: [Charge], first: [Charge], second: [Charge], share: Share) -> Size? {
+pub fn worst_ion(
+  sample: [FineCharge],
+  first: [FineCharge],
+  second: [FineCharge],
+  share: Share,
+) -> Size? {
   require sample.size == first.size == second.size
 
   claim (result is none) == (blend_error(sample, first, second, share) == 0)
@@ -195,7 +295,7 @@ pub fn worst_ion(sample: [Charge], first: [Charge], second: [Charge], share: Sha
       }
   }
 
-  var worst: Size? = none, widest = 0
+  var worst: Size? = none, widest: i128 = 0
   for ion, charge in sample {
     invariant if worst is some(at) {
       at < ion
@@ -221,7 +321,7 @@ pub fn worst_ion(sample: [Charge], first: [Charge], second: [Charge], share: Sha
   worst
 }
 
-// How far one ion is from the blend, in millionths of a Charge.
-fn gap(sample: Charge, first: Charge, second: Charge, share: Share) -> Int {
+// How far one ion is from the blend, in millionths of a FineCharge.
+fn gap(sample: FineCharge, first: FineCharge, second: FineCharge, share: Share) -> i128 {
   (share * first + (whole - share) * second - whole * sample).abs()
 }

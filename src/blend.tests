@@ -1,8 +1,15 @@
+import ./fixtures { fine }
+import ./water { Charge }
+
+fn fit_charges(sample: [Charge], first: [Charge], second: [Charge], max_misfit: Percent) -> Fit {
+  fit(fine(sample), fine(first), fine(second), max_misfit)
+}
+
 const seep: List<Charge> = [8000, 10_000, 2000, 0, 19_000, 1000]
 const spring: List<Charge> = [1400, 400, 200, 1600, 200, 200]
 
 fn fit_of(charges: [Charge], max_misfit: Percent = 10) -> Fit {
-  fit(charges, seep, spring, max_misfit)
+  fit_charges(charges, seep, spring, max_misfit)
 }
 
 expect fit_of([3050, 2800, 650, 1200, 4900, 400]) == :close(250_000, 0)
@@ -19,36 +26,44 @@ test "a share just outside the range isn't reported, however close the fit" {
 
 test "a third source spoils the fit" {
   salted: List<Charge> = [3050, 2800, 3650, 1200, 4900, 3400]
-  expect fit_of(salted) is :poor(_, misfit) and 30 < misfit < 40
+  expect fit_of(salted) is :poor(_, misfit) and 3000 < misfit < 4000
 }
 
 test "a misfit that's exactly at the limit is close" {
   first: List<Charge> = [200, 0, 0, 0, 200, 0]
   second: List<Charge> = [100, 0, 0, 0, 100, 0]
   sample: List<Charge> = [135, 0, 15, 0, 135, 15]
-  expect fit(sample, first, second, 10) == :close(350_000, 10)
-  expect fit(sample, first, second, 9.99) == :poor(350_000, 10)
+  expect fit_charges(sample, first, second, 10) == :close(350_000, 1000)
+  expect fit_charges(sample, first, second, 9.99) == :poor(350_000, 1000)
 }
 
 test "sources that can't be told apart give no share" {
   first: List<Charge> = [100, 0, 0, 0, 100, 0]
-  expect fit(first, first, first, 10) == :sources_alike
-  expect fit(first, first, [95, 0, 0, 0, 95, 0], 10) == :sources_alike
-  expect fit(first, first, [95, 0, 0, 0, 94, 0], 5) == :close(whole, 0)
+  expect fit_charges(first, first, first, 10) == :sources_alike
+  expect fit_charges(first, first, [95, 0, 0, 0, 95, 0], 10) == :sources_alike
+  expect fit_charges(first, first, [95, 0, 0, 0, 94, 0], 5) == :close(whole, 0)
 }
 
 test "a sample with none of the tracers has no share, unless the sources are too alike to say" {
   nothing: List<Charge> = [0, 0, 0, 0, 0, 0]
-  expect fit(nothing, seep, spring, 100) == :no_tracers
-  expect fit(nothing, spring, seep, 100) == :no_tracers
-  expect fit(nothing, seep, nothing, 100) == :no_tracers
-  expect fit(nothing, seep, seep, 100) == :sources_alike
-  expect fit(nothing, nothing, nothing, 100) == :sources_alike
+  expect fit_charges(nothing, seep, spring, 100) == :no_tracers
+  expect fit_charges(nothing, spring, seep, 100) == :no_tracers
+  expect fit_charges(nothing, seep, nothing, 100) == :no_tracers
+  expect fit_charges(nothing, seep, seep, 100) == :sources_alike
+  expect fit_charges(nothing, nothing, nothing, 100) == :sources_alike
+}
+
+test "under 1e-15 meq/L in the sample or in both sources is too dilute, and no more is" {
+  (least, less) = (1_000_000_000, 999_999_999)
+  expect fit([least, 0], [least, 0], [0, 0], 10) == :close(whole, 0)
+  expect fit([least, 0], [1, 0], [least, 0], 10) == :close(0, 0)
+  expect fit([each(1, less), 0], [least, 0], [0, 0], 10) == :too_dilute
+  expect fit([least, 0], [each(1, less), 0], [0, each(0, less)], 10) == :too_dilute
 }
 
 test "a source needn't have any of the tracers" {
-  expect fit([10, 0, 30], [40, 0, 120], [0, 0, 0], 0) == :close(250_000, 0)
-  expect fit([10, 0, 30], [0, 0, 0], [0, 0, 0], 0) == :sources_alike
+  expect fit_charges([10, 0, 30], [40, 0, 120], [0, 0, 0], 0) == :close(250_000, 0)
+  expect fit_charges([10, 0, 30], [0, 0, 0], [0, 0, 0], 0) == :sources_alike
 }
 
 // A misfit limit, and the largest difference in 20,000 at which sources are too alike under it.
@@ -67,17 +82,17 @@ test "sources are too alike up to the misfit limit, which counts as 5% to 25%" {
   strong: List<Charge> = [10_000, 0, 0, 0, 10_000, 0]
   near: List<Charge> = [10_000 - gap / 2, 0, 0, 0, 10_000 - gap / 2, 0]
   apart: List<Charge> = [10_000 - gap / 2, 0, 0, 0, 9999 - gap / 2, 0]
-  expect fit(strong, strong, near, limit) == :sources_alike
-  expect fit(strong, near, strong, limit) == :sources_alike
-  expect fit(strong, strong, apart, limit) == :close(whole, 0)
-  expect fit(strong, apart, strong, limit) == :close(0, 0)
+  expect fit_charges(strong, strong, near, limit) == :sources_alike
+  expect fit_charges(strong, near, strong, limit) == :sources_alike
+  expect fit_charges(strong, strong, apart, limit) == :close(whole, 0)
+  expect fit_charges(strong, apart, strong, limit) == :close(0, 0)
 }
 
 test "the strongest and the weakest waters don't overflow" {
   most = water.max_charge - 1
   waters: List<List<Charge>> = [[most, 0, 0, 1, 0, 0], [0, 1, 0, 0, most, 0], [0, 0, 1, 0, 0, 1]]
   (sample, first, second) = (each(0..3), each(0..3), each(0..3))
-  result = fit(waters[sample], waters[first], waters[second], 0)
+  result = fit_charges(waters[sample], waters[first], waters[second], 0)
   expect (result is :close(_, _)) == (first != second and (sample == first or sample == second))
 }
 
@@ -96,6 +111,6 @@ test "a true blend gives back its share" (a: [u16; 6], b: [u16; 6], percent: Who
   second: List<Charge> = List.filled_by(6, i => 100 * (Int(b[i]) + 1))
   mixed: List<Charge> =
     List.filled_by(6, i => (percent * first[i] + (100 - percent) * second[i]) / 100)
-  expect fit(mixed, first, second, 0) == :close(percent * 10_000, 0)
-  expect fit(mixed, second, first, 0) == :close(whole - percent * 10_000, 0)
+  expect fit_charges(mixed, first, second, 0) == :close(percent * 10_000, 0)
+  expect fit_charges(mixed, second, first, 0) == :close(whole - percent * 10_000, 0)
 }

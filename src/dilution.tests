@@ -158,3 +158,11 @@ test "sources that differ by exactly the limit in the file's numbers are too ali
   weak = amounts.map(amount => "{9 * amount}e{-zeros}")
   expect outcome_of(strong, strong, weak).note == "No share: the sources are too alike"
 }
+
+test "a sample has none of the tracers only if each is 0 or written with <" {
+  (first, second): (List<Text>, List<Text>) = (["1", "2", "3"], ["0", "0", "1"])
+  expect outcome_of([each("0", "0.00", "-0", "0E-12", "<5"), "0", "<1"], first, second).note
+    == "No share: it has none of the tracers"
+  expect outcome_of([each("1e-14", "1e-300", "5e-324", "1E-400"), "0", "<1"], first, second).note
+    == "No share: the tracers are too dilute"
+}

@@ -1,16 +1,22 @@
 // Inputs that the tests of several modules share.
 import ./ions { Corner }
 import ./survey { Survey }
-import ./water { Solute, Water }
+import ./water { FineCharge, Solute, Water }
 
 // Each mass equals the size of the charge, so a concentration in mg/L is also the charge in meq/L.
 pub const unit_ions = "ion,mass,charge\nCa,2,2\nMg,2,2\nNa,1,1\nHCO3,1,-1\nSO4,2,-2\nCl,1,-1\n"
+
+// The same charges, in the units that a fit uses.
+pub fn fine(charges: [Int]) -> List<FineCharge> {
+  List.filled_by(charges.size, i => i128(charges[i]) * 1_000_000_000_000_000_000)
+}
 
 // Takes the charges of Ca, Mg, Na, HCO3, SO4 and Cl, and gives them the masses in `unit_ions`.
 pub fn water_of(charges: [Int]) -> Water {
   Water(List.filled_by(6, i => Solute {
     corner: Corner.all[i],
     charge: charges[i],
+    fine_charge: fine(charges)[i],
     concentration: F64(charges[i]) / 1e6,
   }))
 }

@@ -197,7 +197,10 @@ fn draw_estimate(estimate: Estimate, colour: Str) -> Html {
     cells.push("<text class='quiet' x='{note_x}' y='4'>{reason}</text>")
   }
 
-  if estimate.fit.misfit() is some(misfit) { cells.push(number_cell(misfit_x, "{misfit}%")) }
+  if estimate.fit.misfit() is some(misfit) {
+    cells.push(number_cell(misfit_x, "{wording.misfit_percentage(misfit)}%"))
+  }
+
   dates = "{estimate.first.date} and {estimate.second.date}"
   cells.push(text_cell(sources_x, "{dates}"))
   Html.join(cells)

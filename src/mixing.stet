@@ -251,7 +251,7 @@ pub fn Mixing.estimate(self, sample: Sample) -> Estimate? {
 // The place in the ion table of the fitted ion that's furthest from the blend, if there's a misfit.
 pub fn Mixing.worst_ion(self, estimate: Estimate) -> Size? {
   claim if result is some(ion) { @tracers.has(ion) }
-  claim if estimate.fit is :close(share, _) | :poor(share, _) {
+  claim if estimate.fit is :close(share, misfit) | :poor(share, misfit) and misfit > 0 {
     result == blend.worst_ion(
       @tracers.charges_in(estimate.sample),
       @tracers.charges_in(estimate.first.water),
@@ -262,7 +262,8 @@ pub fn Mixing.worst_ion(self, estimate: Estimate) -> Size? {
     result is none
   }
 
-  :close(share, _) | :poor(share, _) = estimate.fit else return none
+  :close(share, misfit) | :poor(share, misfit) = estimate.fit else return none
+  if misfit == 0 { return none }
   blend.worst_ion(
     @tracers.charges_in(estimate.sample),
     @tracers.charges_in(estimate.first.water),
@@ -273,7 +274,7 @@ pub fn Mixing.worst_ion(self, estimate: Estimate) -> Size? {
 
 spec fn agree_on(tracers: Tracers, a: Water, b: Water) -> Bool {
   a.solutes.size == b.solutes.size and every ion in 0..a.solutes.size {
-    if tracers.has(ion) { a.solutes[ion].charge == b.solutes[ion].charge }
+    if tracers.has(ion) { a.solutes[ion].fine_charge == b.solutes[ion].fine_charge }
   }
 }
 

@@ -1,7 +1,7 @@
 // Says which ions the shares are fitted on.
 import ./ions { Ion }
 import ./spelling { name_key }
-import ./water { Charge, Water }
+import ./water { FineCharge, Water }
 
 // An ion is known by its place in the ion table.
 pub type Tracers = every_ion | named(ions: List<Int>)
@@ -47,13 +47,17 @@ pub fn Tracers.has(self, ion: Int) -> Bool {
 }
 
 // All that a fit sees of a water. The other ions have no charge, so that each keeps its place.
-pub fn Tracers.charges_in(self, water: Water) -> List<Charge> {
+pub fn Tracers.charges_in(self, water: Water) -> List<FineCharge> {
   claim result.size == water.solutes.size
   claim every ion, solute in water.solutes {
-    result[ion] == if @has(ion) { solute.charge } else { 0 }
+    result[ion] == if @has(ion) { solute.fine_charge } else { 0 }
   }
 
-  List.filled_by(water.solutes.size, ion => if @has(ion) { water.solutes[ion].charge } else { 0 })
+  List.filled_by(water.solutes.size, ion => if @has(ion) {
+    water.solutes[ion].fine_charge
+  } else {
+    0
+  })
 }
 
 // The ions that were named as tracers, in the ion table's order and spelling.

@@ -1,13 +1,16 @@
 // The chemistry of one sample: the charge that its ions carry, their shares and their balance.
 //
 // Charges are whole numbers of nanoequivalents per litre, a millionth of the usual meq/L. That's
-// finer than a laboratory measures, and it makes a comparison with a limit exact.
+// finer than a balance or a mark needs, and it makes a comparison with a limit exact.
 import ./ions { Corner, Ion }
 
 // 1,000 equivalents per litre. A litre of water has only 55 moles in it, so no real sample is near.
 pub const max_charge = 1_000_000_000_000
 
 pub type Charge = Int where 0 <= it <= max_charge
+
+// A fit may see nothing but trace ions, so it has a charge of its own, in units of 1e-24 meq/L.
+pub type FineCharge = i128 where 0 <= it <= 2_000_000_000_000_000_000_000_000_000_000
 
 // Shares are counted in millionths.
 pub const whole = 1_000_000
@@ -23,14 +26,32 @@ pub fn percent_text(percent: Hundredths) -> Text { "{percent.text().without_trai
 // Returns none if the concentration is negative, or is more than any water could hold.
 pub fn charge_of(ion: Ion, milligrams_per_litre: F64) -> Charge? {
   if milligrams_per_litre < 0.0 { return none }
-  milliequivalents = milligrams_per_litre / ion.mass * F64(ion.charge).abs()
-  (milliequivalents * 1e6).round().to_int(0, max_charge)
+  (meq_per_litre(ion, milligrams_per_litre) * 1e6).round().to_int(0, max_charge)
+}
+
+// For a concentration that `charge_of` accepts. It's rounded to 13 figures, which drops floating
+// point's noise, so that charges that are equal in the file's numbers are equal here.
+pub fn fine_charge_of(ion: Ion, milligrams_per_litre: F64) -> FineCharge {
+  units = meq_per_litre(ion, milligrams_per_litre) * 1e24
+  var step = 1
+  while units >= F64(step) * 1e13 { step *= 10 }
+  figures = (units / F64(step)).round().to_int() else panic("it's below 1e13")
+  i128(figures) * step
+}
+
+fn meq_per_litre(ion: Ion, milligrams_per_litre: F64) -> F64 {
+  milligrams_per_litre / ion.mass * F64(ion.charge).abs()
 }
 
 pub type Concentration = F64 where it >= 0.0  // In mg/L.
 
-// One kind of ion in a sample. The charge has been rounded, so the concentration is kept as well.
-pub data Solute { corner: Corner, charge: Charge, concentration: Concentration }
+// One kind of ion in a sample. The charges have been rounded, so the concentration is kept as well.
+pub data Solute {
+  corner: Corner,
+  charge: Charge,
+  fine_charge: FineCharge,
+  concentration: Concentration,
+}
 
 spec fn charge_with_sign(solutes: [Solute], is_positive: Bool) -> Int {
   solutes.sum(solute => if solute.corner.is_positive == is_positive { solute.charge } else { 0 })

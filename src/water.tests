@@ -1,4 +1,4 @@
-import ./fixtures { water_of }
+import ./fixtures { fine, water_of }
 
 const sulfate = Ion { name: "SO4", mass: 96.06, charge: -2, corner: :sulfate }
 
@@ -12,6 +12,13 @@ test "a concentration becomes charge by the ion's mass and the size of its charg
 
 expect charge_of(sulfate, each(-1e-12, -1.0, 1e9, 1e308)) is none
 
+test "a fine charge keeps 13 figures, however strong or faint it is" {
+  expect fine_charge_of(sulfate, 48.03e6) == fine([max_charge])[0]
+  expect fine_charge_of(sulfate, 250.0) == 5_205_080_158_234_000_000_000_000
+  expect fine_charge_of(sulfate, 250e-12) == 5_205_080_158_234
+  expect fine_charge_of(sulfate, 250e-15) == 5_205_080_158
+}
+
 test "each triangle has its own shares" {
   sample = water_of([5, 3, 2, 1, 2, 5])
   expect Corner.all.map(corner => Int(sample.share(corner)))
@@ -19,7 +26,13 @@ test "each triangle has its own shares" {
 }
 
 test "ions in the same corner add up" {
-  iron = Solute { corner: :magnesium, charge: 1, concentration: 0.000028 }
+  iron = Solute {
+    corner: :magnesium,
+    charge: 1,
+    fine_charge: fine([1])[0],
+    concentration: 0.000028,
+  }
+
   sample = Water(water_of([2, 1, 0, 0, 4, 0]).solutes + [iron])
   expect sample.share(:magnesium) == 500_000 and sample.imbalance() == 0.0
 }

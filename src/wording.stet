@@ -1,5 +1,5 @@
 // The words and numbers that the table gives for a sample, apart from how they're laid out.
-import ./blend { Fit }
+import ./blend { Fit, Misfit }
 import ./mixing { Mixing }
 import ./survey { Sample }
 import ./water { Charge, Percent, Share, percent_text, whole }
@@ -36,9 +36,14 @@ pub table no_share(fit: Fit) -> Str? {
   :beyond_second => "No share: it would be below 0%"
   :sources_alike => "No share: the sources are too alike"
   :no_tracers    => "No share: it has none of the tracers"
+  :too_dilute    => "No share: the tracers are too dilute"
 }
 
 pub fn milliequivalents(charge: Charge) -> Text { (F64(charge) / 1e6).to_fixed(3) }
+
+pub fn misfit_percentage(misfit: Misfit) -> Text {
+  "{misfit / 100}.{Int(misfit % 100).zero_pad(2)}"
+}
 
 // A trace of strong seepage matters, so a share near either end isn't rounded to 0% or 100%.
 pub fn percentage(share: Share) -> Text {
