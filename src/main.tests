@@ -673,3 +673,62 @@ test "dilute tracers give true misfits, worst ions and reasons" with scenarios {
     ])
   })
 }
+
+const adit_history = """
+  OLD,2025-01-10,200,120,23,0,960,35.5
+  NEW,2026-01-10,110,60,23,30.5,480,35.5
+  Upstream,2026-01-10,20,0,23,61,0,35.5
+  """
+
+// The rest of a row that's half the adit's newer water, as it's given and as the CSV lists it.
+const half_adit = "65,30,23,45.75,240,35.5"
+const listed_half = "6.750,6.750,0.00,,,50.0,0.00,,2026-01-10,2026-01-10{",0.000".repeat(6)}"
+
+test "a Turkish name in capitals is the same site" with scenarios {
+  with_tool(() => {
+    write_inputs(
+      round_ions,
+      header + adit_history.replace("OLD", "Kızıl").replace("NEW", "KIZIL") + """
+
+        Weir,2026-01-10,{half_adit}
+        Derin galeri,2026-01-10,{half_adit}
+        DERİN GALERİ,2026-02-10,{half_adit}
+        """,
+    )
+    expect_csv("--mix Kızıl Upstream", [
+      plain_mixing_header,
+      "Kızıl,1,2025-01-10,21.000,21.000,0.00,,first,,,,,,,,,,,",
+      "Kızıl,2,2026-01-10,11.500,11.500,0.00,,first,,,,,,,,,,,",
+      "Upstream,1,2026-01-10,2.000,2.000,0.00,,second,,,,,,,,,,,",
+      "Weir,1,2026-01-10,{listed_half}",
+      "Derin galeri,1,2026-01-10,{listed_half}",
+      "Derin galeri,2,2026-02-10,{listed_half}",
+    ])
+  })
+}
+
+test "a curly apostrophe or an invisible character doesn't split a site, but an accent does"
+    with scenarios {
+  with_tool(() => {
+    write_inputs(
+      round_ions,
+      header + adit_history.replace("OLD", "Miner's adit").replace("NEW", "Miner’s adit") + """
+
+        Weir,2026-01-10,{half_adit}
+        Weir\u{200b},2026-02-10,{half_adit}
+        \u{feff}We\u{ad}ir,2026-03-10,{half_adit}
+        Wéir,2026-03-10,{half_adit}
+        """,
+    )
+    expect_csv("--mix 'Miner’s adit' Upstream", [
+      plain_mixing_header,
+      "Miner's adit,1,2025-01-10,21.000,21.000,0.00,,first,,,,,,,,,,,",
+      "Miner's adit,2,2026-01-10,11.500,11.500,0.00,,first,,,,,,,,,,,",
+      "Upstream,1,2026-01-10,2.000,2.000,0.00,,second,,,,,,,,,,,",
+      "Weir,1,2026-01-10,{listed_half}",
+      "Weir,2,2026-02-10,{listed_half}",
+      "Weir,3,2026-03-10,{listed_half}",
+      "Wéir,1,2026-03-10,{listed_half}",
+    ])
+  })
+}
