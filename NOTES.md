@@ -26,13 +26,17 @@ None.
 13. The CSV and the figure's table agree on every sample, number and reason.
 14. Every estimate takes a pinned source from the pinned day, and that source's samples from other
     days never change a share.
+15. Writing a name in capitals, with the other apostrophe or with an invisible character never changes
+    a sample's site, unless it loses an accent.
 
 ## Other rules that a user would notice
 
-- Names of sites, ions and columns, and those after `--mix`, `--pin` and `--tracer`, match whatever
-  their case and the spaces around them. Inside a name, any run of white space, including tabs, line
-  breaks and non-breaking spaces, matches one space, but `Mainadit` isn't `Main adit`. A site is
-  shown as it was first spelled.
+- Names of sites, ions, columns and corners, those after `--mix`, `--pin` and `--tracer`, and the
+  words that choose an ion's corner all match in the same way, whatever the spaces around them. Inside
+  a name, any run of white space, including tabs, line breaks and non-breaking spaces, matches one
+  space, but `Mainadit` isn't `Main adit`.
+- A control character that isn't white space counts as invisible. A name with nothing visible in it
+  counts as blank.
 - A file has commas, is UTF-8, and ends its lines in LF or CR LF. Semicolons, other encodings and
   bare CRs are refused.
 - Every ion joins a corner, even iron, aluminium and acid, and the axes name them all.

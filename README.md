@@ -118,7 +118,13 @@ The **samples** have the columns `site` and `date` (such as `2026-03-14`), and o
 mg/L. A value such as `<0.1` counts as 0. A blank means "not measured", which makes the sample
 incomplete: it's listed, but not plotted.
 
-Names match in any letter case, and any run of white space inside one matches a single space.
+Names match in any letter case, and any run of white space inside one matches a single space. `I`,
+`i`, `İ` and `ı` are one letter, and `‘` and `’` match `'`. Invisible characters, such as a
+zero-width space, a soft hyphen, a direction mark or a byte-order mark, are ignored. A site is shown
+as it was first spelled.
+
+**Accents and other lookalikes still tell names apart.** `Wéir` isn't `Weir`, `ΠΗΓΗ` isn't `Πηγή`, and
+a Cyrillic `е` isn't a Latin `e`.
 
 ## The method
 

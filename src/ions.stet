@@ -1,7 +1,7 @@
 // The ion table: each ion's mass and charge, and the corner of the diagram that it counts toward.
 import unicode
 import ./sheet { Mistake, Sheet }
-import ./spelling { name_key }
+import ./spelling { is_blank, name_key }
 
 // The corners of the two triangles, each named for the ion that usually fills it.
 pub table Corner | symbol: Str | is_positive: Bool {
@@ -27,14 +27,14 @@ pub fn parse(text: Str) -> List<Ion> {
   corner_column = rows.find_column("corner")
   while rows.next_row() {
     name = rows.cell(name_column)
-    if name.is_empty() { fail rows.mistake("the ion has no name") }
+    if is_blank(name) { fail rows.mistake("the ion has no name") }
     if not seen.add(name_key(name)) { fail rows.mistake("{name} is listed twice") }
     mass = parse_mass(rows.cell(mass_column))
       else fail rows.mistake("the mass of {name} must be a number above 0, in g/mol")
     charge = parse_charge(rows.cell(charge_column)) else fail rows.mistake(
       "the charge of {name} must be a whole number such as 2 or -1, but not 0"
     )
-    corner = if corner_column is some(column) and not rows.cell(column).is_empty() {
+    corner = if corner_column is some(column) and not is_blank(rows.cell(column)) {
       chosen_corner(rows, column, charge)
     } else {
       usual_corner(name, charge)
@@ -64,7 +64,7 @@ fn parse_charge(cell: Str) -> Int? {
 
 fn chosen_corner(rows: Sheet, column: Int, charge: Int) -> Corner {
   allowed = Corner.all.filter(corner => corner.is_positive == (charge > 0))
-  if allowed.first_where(corner => corner.symbol.equals_no_case_ascii(rows.cell(column)))
+  if allowed.first_where(corner => name_key(corner.symbol) == name_key(rows.cell(column)))
       is some(found) {
     return found
   }
@@ -73,12 +73,12 @@ fn chosen_corner(rows: Sheet, column: Int, charge: Int) -> Corner {
   fail rows.mistake("with a charge of {charge}, the corner must be one of {symbols}")
 }
 
-// The name's runs of letters, in lower case. A bracket or the word "as" begins a unit or a remark,
+// The runs of letters in the name's key. A bracket or the word "as" begins a unit or a remark,
 // which is left out since it may name another ion, as in Nitrate as CaCO3.
 fn words_before_remark(name: Str) -> List<Text> {
   var words = unicode
-    .split_where(name.cut('(').0, c => not unicode.is_letter(c))
-    .map(word => word.lower_ascii())
+    .split_where(name_key(name).cut('(').0, c => not unicode.is_letter(c))
+    .map(word => Text(word))
   if words.find("as") is some(at) { words.truncate(at) }
   words
 }

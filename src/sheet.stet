@@ -1,21 +1,22 @@
 // Reads the CSV files that people export from a spreadsheet.
 import csv
 import unicode
-import ./spelling { name_key }
+import ./spelling { is_blank, lower_case, name_key }
 
 // Something that the user has to mend in a file. A mistake in the file as a whole has no line.
 pub data Mistake { line: Int?, message: Text }
 
-// A CSV file with a header. Its columns are found by name, whatever their case and spacing.
-pub type Sheet { reader: csv.Reader, names: List<Text> = [] }
+// A CSV file with a header. Its columns are found by name, however it's typed.
+pub type Sheet { reader: csv.Reader, names: List<Text> = [], keys: List<Text> = [] }
 
 // `csv.named_reader` won't do, since it takes an empty row for the header, or refuses its width.
 pub fn open(text: Str) -> Sheet {
   var rows = Sheet { reader: csv.reader(text, ',') }, seen = Set<Text>()
   if not rows.next_filled_row() { return rows }
-  rows.names = rows.reader.row.map(name => name_key(name))
-  for name in rows.names {
-    if not name.is_empty() and not seen.add(name) {
+  rows.names = rows.reader.row.map(name => if is_blank(name) { "" } else { lower_case(name) })
+  rows.keys = rows.reader.row.map(name => name_key(name))
+  for key in rows.keys {
+    if not key.is_empty() and not seen.add(key) {
       fail rows.mistake("two columns have the same name")
     }
   }
@@ -25,7 +26,7 @@ pub fn open(text: Str) -> Sheet {
 
 pub fn Sheet.column_names(self) -> [Text] { @names }
 
-pub fn Sheet.find_column(self, name: Str) -> Int? { @names.find(name_key(name)) }
+pub fn Sheet.find_column(self, name: Str) -> Int? { @keys.find(name_key(name)) }
 
 pub fn Sheet.column(self, name: Str) -> Int {
   @find_column(name) else fail Mistake { line: none, message: "there's no column named '{name}'" }

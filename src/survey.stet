@@ -2,7 +2,7 @@
 import time { Date }
 import ./ions { Ion }
 import ./sheet { Mistake, Sheet }
-import ./spelling { name_key }
+import ./spelling { is_blank, name_key }
 import ./water { Solute, Water }
 
 // An incomplete analysis says what it lacks, such as "no value for Mg".
@@ -53,7 +53,7 @@ pub fn parse(text: Str, ions: [Ion]) -> Survey {
     invariant every at, ion in ions { is_own_column(rows, ion, ion_columns[at]) }
 
     name = rows.cell(site_column)
-    if name.is_empty() { fail rows.mistake("the sample has no site") }
+    if is_blank(name) { fail rows.mistake("the sample has no site") }
     date = Date.parse(rows.cell(date_column))
       else fail rows.mistake("'{rows.cell(date_column)}' isn't a date such as 2026-03-14")
     sample = Sample { date, analysis: read_analysis(rows, ions, ion_columns) }
