@@ -732,3 +732,48 @@ test "a curly apostrophe or an invisible character doesn't split a site, but an 
     ])
   })
 }
+
+const remarks_header = "site,date,Ca,Mg,Na,HCO3,SO4,Cl,remarks\n"
+const stray_quote = "a stray quote, such as a ditto mark, joins this row to a later one"
+
+test "ditto marks stop the run, and don't swallow the rows between them" with scenarios {
+  with_tool(() => {
+    write_inputs(
+      round_ions,
+      remarks_header + """
+        Adit,2026-01-10,280,60,46,0,960,35.5,rain
+        Upstream,2026-01-10,60,12,23,244,24,17.75,"
+        Ford,2026-01-10,115,24,28.75,183,258,22.1875,dry
+        Weir,2026-01-10,115,24,28.75,183,258,22.1875,"
+
+        """,
+    )
+    expect piper("--csv") == refusal(1, "in.csv, line 3: {stray_quote}")
+
+    write_file("ions.csv", "ion,mass,charge,from\nCa,40,2,IUPAC\nMg,24,2,\"\nFe,56,2,\"\nNa,23,1,")
+    expect piper("--csv") == refusal(1, "ions.csv, line 3: {stray_quote}")
+  })
+}
+
+test "a quoted remark may have commas, line breaks and ditto marks" with scenarios {
+  with_tool(() => {
+    write_inputs(
+      round_ions,
+      remarks_header
+        + [
+          `Adit,2026-01-10,280,60,46,0,960,35.5,"rain, wind,`,
+          `and then ice, snow, fog"`,
+          `Upstream,2026-01-10,60,12,23,244,24,17.75,""""`,
+          `Weir,2026-01-10,115,24,28.75,183,258,22.1875,""""`,
+        ].join("\n"),
+    )
+    result = piper("--mix Adit Upstream --csv")
+    expect result.exit_code == 0
+      and result.stdout.lines() == [
+        plain_mixing_header,
+        `Adit,1,2026-01-10,21.000,21.000,0.00,,first,,,,,,,,,,,`,
+        `Upstream,1,2026-01-10,5.000,5.000,0.00,,second,,,,,,,,,,,`,
+        `Weir,1,2026-01-10,9.000,9.000,0.00,,,25.0,0.00,,2026-01-10,2026-01-10,0.000,0.000,0.000,0.000,0.000,0.000`,
+      ]
+  })
+}
