@@ -1,3 +1,5 @@
+import random
+
 // The names of the columns, and then the cells of each row.
 fn read_all(text: Str) -> List<List<Text>> {
   var rows = open(text), found: List<List<Text>> = [copy rows.column_names()]
@@ -41,4 +43,62 @@ test "among empty rows, a mistake is still refused, with its own line" (
   lines = with_empty_rows([heading, "1,2,3", row], empty_rows)
   wrong = lines.find(if heading == "a,b,c" { row } else { heading }) else panic("it's there")
   expect read_all(lines.join("\n")) fails Mistake { line: some(line), .. } and line == wrong + 1
+}
+
+// A cell as it's typed. The last is a ditto mark.
+const typed_cells: List<Text> = ["x", "x", "x", "", "\"x, y\"", "\"x\ny\"", "\"\"\"\"", "\"", "\""]
+
+test "wherever ditto marks are typed, every row is read or the file is refused" {
+  var rng = random.new(1), read_count = 0
+  for _ in 0..100_000 {
+    (width, height) = (2 + rng.below(3), 2 + rng.below(3))
+    rows = List.filled_by(height, at => {
+      var cells = List.filled_by(width, _ => typed_cells[rng.below(typed_cells.size)])
+      cells[rng.below(width)] = "row {at}"
+      cells.join(",")
+    })
+
+    text = rows.join(if rng.below(2) == 0 { "\n" } else { "\r\n" })
+    found = read_all(text) catch _ { continue }
+    expect (text, found.size) == (text, height)
+    read_count += 1
+  }
+
+  expect read_count > 5000
+}
+
+fn is_stray_quote(text: Str, line: Int) -> Bool {
+  _ = read_all(text) catch mistake {
+    return mistake.line == line and mistake.message.contains("stray quote")
+  }
+
+  false
+}
+
+test "a row is refused just if two of its lines have a whole row's commas" {
+  var rng = random.new(1), refused_count = 0
+  for _ in 0..2000 {
+    width = 2 + rng.below(4)
+    cells = List.filled_by(width, _ => {
+      "x" + List.filled_by(rng.below(4), _ => if rng.below(3) == 0 { "\ny" } else { ",y" }).join("")
+    })
+
+    heading = List.filled_by(width, column => "column {column}")
+    row = cells.map(cell => "\"{cell}\"").join(",")
+    text = "{heading.join(",")}\n\n{row}\n"
+    if row.lines().count(line => line.count(",") >= width - 1) >= 2 {
+      expect is_stray_quote(text, 3)
+      refused_count += 1
+    } else {
+      expect read_all(text) == [heading, cells]
+    }
+  }
+
+  expect 200 < refused_count < 1800
+}
+
+test "a stray quote is blamed on the row that it's in, whatever closes it" {
+  closing = each("5,\"", "\",6", "5,12\"", "5,\"x, y\"", "5,\" ")
+  expect is_stray_quote("a,b\n1,\"\n3,4\n{closing}\n7,8", 2)
+  expect is_stray_quote("a,\"\n3,4\n5,\"\n7,8", 1)
 }
