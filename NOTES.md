@@ -2,7 +2,10 @@
 
 ## Open questions about the spec
 
-None.
+- **Should ditto marks stop the run if a wrapped cell has split their row?** Then only one line has a
+  whole row's commas, and the ticket says that other quoted cells are read as before. But a row would
+  vanish (rule 16), so the run stops if both quotes stand alone and the row has commas for two. Stray
+  quotes that touch other text, such as `"dry` and `12"`, still get past in a row that's split so.
 
 ## Rules that must always hold
 
@@ -28,6 +31,7 @@ None.
     days never change a share.
 15. Writing a name in capitals, with the other apostrophe or with an invisible character never changes
     a sample's site, unless it loses an accent.
+16. A whole row never vanishes into another row's cell.
 
 ## Other rules that a user would notice
 

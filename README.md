@@ -118,6 +118,12 @@ The **samples** have the columns `site` and `date` (such as `2026-03-14`), and o
 mg/L. A value such as `<0.1` counts as 0. A blank means "not measured", which makes the sample
 incomplete: it's listed, but not plotted.
 
+**A stray quote stops the run.** A lone `"`, such as a ditto mark, makes one cell of everything up to the
+next. So in either file, if a row runs over several lines, and two of them each have enough commas to
+be a whole row, the run exits with 1 and gives the line where that row begins. So it does if such a
+row has commas for two in all, and a cell in it runs from a lone `"` on one line to a lone `"` on
+another. Other quoted cells may hold commas and line breaks. To keep a ditto mark, write `""""`.
+
 Names match in any letter case, and any run of white space inside one matches a single space. `I`,
 `i`, `İ` and `ı` are one letter, and `‘` and `’` match `'`. Invisible characters, such as a
 zero-width space, a soft hyphen, a direction mark or a byte-order mark, are ignored. A site is shown

@@ -60,6 +60,9 @@ test "wherever ditto marks are typed, every row is read or the file is refused" 
 
     text = rows.join(if rng.below(2) == 0 { "\n" } else { "\r\n" })
     found = read_all(text) catch _ { continue }
+
+    // Marks that change the header's width make another valid file, which no reader could refuse.
+    if found[0].size != width { continue }
     expect (text, found.size) == (text, height)
     read_count += 1
   }
@@ -101,4 +104,24 @@ test "a stray quote is blamed on the row that it's in, whatever closes it" {
   closing = each("5,\"", "\",6", "5,12\"", "5,\"x, y\"", "5,\" ")
   expect is_stray_quote("a,b\n1,\"\n3,4\n{closing}\n7,8", 2)
   expect is_stray_quote("a,\"\n3,4\n5,\"\n7,8", 1)
+}
+
+test "ditto marks are found even if a cell's own line break has split their row" {
+  start = "a,b,c\n1,\"Main\nadit\",\"\n"
+  expect is_stray_quote("{start}4,Weir,\"", 2)
+  expect is_stray_quote("a,b,c,d\n1,\"x\ny\",\",4\n5,\",\",\"", 2)
+  expect read_all("{start}rain, wind, ice\"")[1] == ["1", "Main\nadit", "rain, wind, ice"]
+}
+
+type Piece = Int where 0 <= it < 7
+
+test "any mix of quotes, commas and line ends is read or refused on one of its lines" (
+  pieces: List<Piece>,
+) {
+  text =
+    "a,b\n" + pieces.map(piece => ["\"", ",", "\n", "\r\n", "\r", "x", "\u{feff}"][piece]).join("")
+  _ = read_all(text) catch mistake {
+    expect mistake.line is some(line) and 2 <= line <= text.lines().size
+    return
+  }
 }
