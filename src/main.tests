@@ -90,8 +90,8 @@ test "--mix gives each other sample a share, or the reason that it has none" wit
       "2 | 2026-02-10 | 6.500 | 5.500 | +8.34% | Flagged: its charges disagree by more than 5%",
       "2026-03-10 | Incomplete, so not plotted: no value for Mg",
       "4 | 2026-04-10 | 9.500 | 9.500 | 0.00% | No share: the fit is poor | 34.40% | 2026-01-10 and 2026-06-01",
-      "5 | 2026-05-10 | 40.000 | 40.000 | 0.00% | No share: it would be above 100% | 2026-01-10 and 2026-06-01",
-      "6 | 2026-06-10 | 1.000 | 1.000 | 0.00% | No share: it would be below 0% | 2026-01-10 and 2026-06-01",
+      "5 | 2026-05-10 | 40.000 | 40.000 | 0.00% | No share: it would be above 100% | 50.00% | 2026-01-10 and 2026-06-01",
+      "6 | 2026-06-10 | 1.000 | 1.000 | 0.00% | No share: it would be below 0% | 100.00% | 2026-01-10 and 2026-06-01",
       "7 | 2027-01-01 | 2.000 | 2.000 | 0.00% | No share: the sources are too alike | 2027-01-01 and 2026-06-01",
     ]
     expect table_rows(piper("--mix Spring Adit").stdout)[8].contains("| 75.0% |")
@@ -432,8 +432,8 @@ test "the CSV gives each reason for no share, and leaves empty what doesn't appl
       `Weir,1,2026-01-01,9.000,7.500,9.10,Flagged: its charges disagree by more than 5%,,,,,,,,,,,,,`,
       `Weir,2,2026-01-02,,,,"Incomplete, so not plotted: no value for Fe",,,,,,,,,,,,,`,
       `Weir,3,2026-01-03,4.000,4.000,0.00,No share: it has none of the tracers,,,,,2026-01-10,2026-01-10,,,,,,,`,
-      `Weir,4,2026-01-04,4.900,4.900,0.00,No share: it would be below 0%,,,,,2026-01-10,2026-01-10,,,,,,,`,
-      `Weir,5,2026-01-05,22.000,22.000,0.00,No share: it would be above 100%,,,,,2026-01-10,2026-01-10,,,,,,,`,
+      `Weir,4,2026-01-04,4.900,4.900,0.00,No share: it would be below 0%,,,15.39,Mg,2026-01-10,2026-01-10,,,,,,,`,
+      `Weir,5,2026-01-05,22.000,22.000,0.00,No share: it would be above 100%,,,7.41,Mg,2026-01-10,2026-01-10,,,,,,,`,
       `Weir,6,2026-01-06,5.890,5.920,-0.26,No share: the fit is poor,,,15.75,Mg,2026-01-10,2026-01-10,,,,,,,`,
       `Weir,7,2026-01-07,7.050,7.100,-0.36,,,0.50,0.00,,2026-01-10,2026-01-10,0.000,0.000,46.000,-0.840,1.220,0.000,71.000`,
       `Adit,1,2026-01-07,15.000,21.000,-16.67,Flagged: its charges disagree by more than 5%,first,,,,,,,,,,,,`,
@@ -775,5 +775,31 @@ test "a quoted remark may have commas, line breaks and ditto marks" with scenari
         `Upstream,1,2026-01-10,5.000,5.000,0.00,,second,,,,,,,,,,,`,
         `Weir,1,2026-01-10,9.000,9.000,0.00,,,25.0,0.00,,2026-01-10,2026-01-10,0.000,0.000,0.000,0.000,0.000,0.000`,
       ]
+  })
+}
+
+test "a share that's out of range has the nearer source's misfit, and still no changes"
+    with scenarios {
+  with_tool(() => {
+    write_inputs(
+      round_ions,
+      header + """
+        Adit,2026-01-10,0,120,0,0,480,0
+        Upstream,2026-01-10,20,0,0,61,0,0
+        Salt,2026-01-10,40,0,207,122,0,319.5
+        Brook,2026-01-10,20.4,0,0,62.83,0,0
+        Brine,2026-01-10,0,144,690,0,624,1029.5
+        """,
+    )
+    expect_csv("--mix Adit Upstream", [
+      plain_mixing_header,
+      `Adit,1,2026-01-10,10.000,10.000,0.00,,first,,,,,,,,,,,`,
+      `Upstream,1,2026-01-10,1.000,1.000,0.00,,second,,,,,,,,,,,`,
+      `Salt,1,2026-01-10,11.000,11.000,0.00,No share: it would be below 0%,,,90.91,Na,2026-01-10,2026-01-10,,,,,,`,
+      `Brook,1,2026-01-10,1.020,1.030,-0.49,No share: it would be below 0%,,,2.44,HCO3,2026-01-10,2026-01-10,,,,,,`,
+      `Brine,1,2026-01-10,42.000,42.000,0.00,No share: it would be above 100%,,,76.20,Na,2026-01-10,2026-01-10,,,,,,`,
+    ])
+    expect readback.rows(piper("--mix Adit Upstream").stdout)[6].cells[4..6]
+      == ["No share: it would be below 0%", "90.91%"]
   })
 }
