@@ -146,6 +146,10 @@ pub fn fit(
     misfit > max_misfit.units and misfit == misfit_of(sample, first, second, share)
   }
 
+  // A sample that was compared with the sources always says how far off it is, so that one that's
+  // unlike them can't be taken for a near miss.
+  claim (result.misfit() is none) == (result is :sources_alike | :no_tracers | :too_dilute)
+
   // A share is withheld only for the reason that's given.
   claim if result is :poor(share, _) {
     span > 0

@@ -109,15 +109,17 @@ test "at any strengths, a share is close in the file's own numbers, and a reason
     stronger = max(first.sum(), second.sum())
     contrast = List.filled_by(3, i => (first[i] - second[i]).abs()).sum()
     share = true_share(sample, first, second)
-    misfit = true_misfit(sample, first, second, (share * 1e6).round() / 1e6)
+    misfit = true_misfit(sample, first, second, (share.clamp(0.0, 1.0) * 1e6).round() / 1e6)
+    is_misfit_true =
+      found.misfit != "" and (number(found.misfit) - misfit).abs() < 0.0101 + 1e-6 * misfit
     match found.note.trim_prefix("No share: ") {
       "" => {
         expect (number(found.share) - 100.0 * share).abs() < 0.0501 and misfit < 10.0001
         expect (number(found.misfit) - misfit).abs() < 0.0101
       }
-      "the fit is poor" => expect misfit > 9.9999
-      "it would be below 0%" => expect share < 1e-8
-      "it would be above 100%" => expect share > 1.0 - 1e-8
+      "the fit is poor" => expect misfit > 9.9999 and is_misfit_true
+      "it would be below 0%" => expect share < 1e-8 and is_misfit_true
+      "it would be above 100%" => expect share > 1.0 - 1e-8 and is_misfit_true
       "the sources are too alike" => expect contrast <= 0.100001 * stronger
       "it has none of the tracers" => expect cells.all(cell => is_nothing(cell))
       "the tracers are too dilute" => expect [sample.sum(), stronger].any(meq => 0.0 < meq < 1e-15)

@@ -267,9 +267,14 @@ fn differences(a: [Int], b: [Int]) -> List<Int> { List.filled_by(a.size, i => (a
 
 fn squared_distance(a: [Int], b: [Int]) -> Int { differences(a, b).sum(gap => gap * gap) }
 
+// How far each ion is from one source alone, in millionths, as a blend's gaps are.
+fn gaps_from(source: [Int], sample: [Int]) -> List<Int> {
+  differences(source, sample).map(gap => 1_000_000 * gap)
+}
+
 fn misfit_of(gaps: [Int], sample: [Int]) -> Int { gaps.sum().ceil_div(100 * sample.sum()) }
 
-// Also returns how far each ion is from the blend, if there is one.
+// Also returns how far each ion is from the blend or the nearer source, if there is one.
 fn Survey.fit(self, sample: [Int], first: [Int], second: [Int]) -> (Verdict, List<Int>) {
   limit = if @max_misfit < 5 { 5 } else if @max_misfit > 25 { 25 } else { @max_misfit }
   if 100 * differences(first, second).sum() <= limit * max(first.sum(), second.sum()) {
@@ -281,8 +286,13 @@ fn Survey.fit(self, sample: [Int], first: [Int], second: [Int]) -> (Verdict, Lis
   // By the law of cosines, the nearest blend is this far along from the second source.
   span = squared_distance(first, second)
   along = span + squared_distance(sample, second) - squared_distance(sample, first)
-  if along < 0 { return (:withheld("it would be below 0%"), []) }
-  if along > 2 * span { return (:withheld("it would be above 100%"), []) }
+  if along < 0 {
+    return (:withheld("it would be below 0%"), gaps_from(second, sample))
+  }
+
+  if along > 2 * span {
+    return (:withheld("it would be above 100%"), gaps_from(first, sample))
+  }
 
   millionths = (1_000_000 * along + span) / (2 * span)
   blend =
