@@ -140,7 +140,9 @@ a Cyrillic `е` isn't a Latin `e`.
   each fitted ion's meq/L. Each source is represented by its balanced sample that's nearest in date,
   unless it's pinned.
 - The **misfit** is the difference between that blend and the sample, summed over the ions, as a
-  percentage of the sample's total charge.
+  percentage of the sample's total charge. Where the share would be below 0%, the misfit is that of
+  the second source alone, and above 100%, that of the first. There's still no share, however small
+  the misfit is.
 - The sources are **too alike** for a share if their difference, summed over the ions as a
   percentage of the stronger one's total charge, is at most the misfit limit. For this purpose only,
   a limit below 5% counts as 5%, and one above 25% counts as 25%.
@@ -194,6 +196,7 @@ Shares:
 - The tracers are just the ions that were named, and each must be in the ion table. Another ion's
   values never change a share, a misfit or the reason for having no share, so long as the same
   samples stay complete and balanced.
+- A share that's out of range has the misfit of the nearer source alone.
 - Where there's a misfit above 0, the worst ion is the fitted one that's furthest from the blend. A
   tie goes to the earlier in the ion table.
 - An estimate has changes exactly when it has a share. Each is the sample's mg/L minus that blend's,

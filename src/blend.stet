@@ -23,16 +23,30 @@ pub type Misfit = i128 where it >= 0
 pub type Fit =
   | close(share: Share, misfit: Misfit)
   | poor(best_share: Share, misfit: Misfit)
-  | beyond_first   // The best share is above 1.
-  | beyond_second  // The best share is below 0.
+  | beyond_first(misfit: Misfit)   // The best share is above 1. The misfit is the first source's.
+  | beyond_second(misfit: Misfit)  // The best share is below 0. The misfit is the second source's.
   | sources_alike
   | no_tracers  // The sample has no charge in any ion that's fitted.
   | too_dilute  // The sample has some, or the stronger source has, but less than `least_charge`.
 
 pub fn Fit.misfit(self) -> Misfit? {
+  // A sample that was compared with the sources always says how far off it is, so that one that's
+  // unlike them can't be taken for a near miss.
+  claim (result is none) == (self is :sources_alike | :no_tracers | :too_dilute)
+
   match self {
-    :close(_, misfit) | :poor(_, misfit) => misfit
-    :beyond_first | :beyond_second | :sources_alike | :no_tracers | :too_dilute => none
+    :close(_, misfit) | :poor(_, misfit) | :beyond_first(misfit) | :beyond_second(misfit) => misfit
+    :sources_alike | :no_tracers | :too_dilute => none
+  }
+}
+
+// The blend that the misfit is measured from. It's a share to report only if the fit is close.
+pub fn Fit.nearest_blend(self) -> Share? {
+  match self {
+    :close(share, _) | :poor(share, _) => share
+    :beyond_first(_) => whole
+    :beyond_second(_) => 0
+    :sources_alike | :no_tracers | :too_dilute => none
   }
 }
 
@@ -146,9 +160,14 @@ pub fn fit(
     misfit > max_misfit.units and misfit == misfit_of(sample, first, second, share)
   }
 
-  // A sample that was compared with the sources always says how far off it is, so that one that's
-  // unlike them can't be taken for a near miss.
-  claim (result.misfit() is none) == (result is :sources_alike | :no_tracers | :too_dilute)
+  // Out of range, the misfit is that of the nearer source alone.
+  claim if result is :beyond_first(misfit) { misfit == misfit_of(sample, first, second, whole) }
+  claim if result is :beyond_second(misfit) { misfit == misfit_of(sample, first, second, 0) }
+
+  // The worst ion is looked for in the same blend as the misfit.
+  claim if result.misfit() is some(misfit) {
+    result.nearest_blend() is some(share) and misfit == misfit_of(sample, first, second, share)
+  }
 
   // A share is withheld only for the reason that's given.
   claim if result is :poor(share, _) {
@@ -165,8 +184,8 @@ pub fn fit(
   claim (result is :too_dilute)
     == (are_sources_faint
       or (is_faint(sample.sum()) and not are_too_alike(first, second, max_misfit)))
-  claim if result is :beyond_first { toward > span }
-  claim if result is :beyond_second { toward < 0 }
+  claim if result is :beyond_first(_) { toward > span }
+  claim if result is :beyond_second(_) { toward < 0 }
 
   // Unless the limit is a loose one, no share comes from sources that would pass for each other.
   claim if result is :close(_, _) and max_misfit <= 25 {
@@ -183,8 +202,14 @@ pub fn fit(
   prove blend_error(first, first, second, 0) == whole * contrast(first, second)
   numerator = project(sample, first, second)
   denominator = project(first, first, second)
-  if numerator.compare(Integer.from_int(0)) < 0 { return :beyond_second }
-  if numerator.compare(denominator) > 0 { return :beyond_first }
+  if numerator.compare(Integer.from_int(0)) < 0 {
+    return :beyond_second(misfit_of(sample, first, second, 0))
+  }
+
+  if numerator.compare(denominator) > 0 {
+    return :beyond_first(misfit_of(sample, first, second, whole))
+  }
+
   share = nearest_share(numerator, denominator)
   misfit = misfit_of(sample, first, second, share)
   if misfit <= max_misfit.units { :close(share, misfit) } else { :poor(share, misfit) }

@@ -20,8 +20,8 @@ test "the sources themselves are the ends of the range" {
 }
 
 test "a share just outside the range isn't reported, however close the fit" {
-  expect fit_of([8000, 10_000, 2000, 0, 19_001, 1000]) == :beyond_first
-  expect fit_of([1400, 400, 200, 1600, 199, 200]) == :beyond_second
+  expect fit_of([8000, 10_000, 2000, 0, 19_001, 1000]) == :beyond_first(1)
+  expect fit_of([1400, 400, 200, 1600, 199, 200]) == :beyond_second(3)
 }
 
 test "a third source spoils the fit" {

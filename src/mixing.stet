@@ -251,7 +251,7 @@ pub fn Mixing.estimate(self, sample: Sample) -> Estimate? {
 // The place in the ion table of the fitted ion that's furthest from the blend, if there's a misfit.
 pub fn Mixing.worst_ion(self, estimate: Estimate) -> Size? {
   claim if result is some(ion) { @tracers.has(ion) }
-  claim if estimate.fit is :close(share, misfit) | :poor(share, misfit) and misfit > 0 {
+  claim if estimate.fit.nearest_blend() is some(share) and estimate.fit.misfit() != 0 {
     result == blend.worst_ion(
       @tracers.charges_in(estimate.sample),
       @tracers.charges_in(estimate.first.water),
@@ -262,8 +262,8 @@ pub fn Mixing.worst_ion(self, estimate: Estimate) -> Size? {
     result is none
   }
 
-  :close(share, misfit) | :poor(share, misfit) = estimate.fit else return none
-  if misfit == 0 { return none }
+  share = try estimate.fit.nearest_blend()
+  if estimate.fit.misfit() == 0 { return none }
   blend.worst_ion(
     @tracers.charges_in(estimate.sample),
     @tracers.charges_in(estimate.first.water),

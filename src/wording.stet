@@ -30,13 +30,13 @@ pub fn warning(sample: Sample, tolerance: Percent) -> Text? {
 
 // Says why the fit gives no share, or returns none if it gives one.
 pub table no_share(fit: Fit) -> Str? {
-  :close(_, _)   => none
-  :poor(_, _)    => "No share: the fit is poor"
-  :beyond_first  => "No share: it would be above 100%"
-  :beyond_second => "No share: it would be below 0%"
-  :sources_alike => "No share: the sources are too alike"
-  :no_tracers    => "No share: it has none of the tracers"
-  :too_dilute    => "No share: the tracers are too dilute"
+  :close(_, _)      => none
+  :poor(_, _)       => "No share: the fit is poor"
+  :beyond_first(_)  => "No share: it would be above 100%"
+  :beyond_second(_) => "No share: it would be below 0%"
+  :sources_alike    => "No share: the sources are too alike"
+  :no_tracers       => "No share: it has none of the tracers"
+  :too_dilute       => "No share: the tracers are too dilute"
 }
 
 pub fn milliequivalents(charge: Charge) -> Text { (F64(charge) / 1e6).to_fixed(3) }
