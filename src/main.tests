@@ -803,3 +803,24 @@ test "a share that's out of range has the nearer source's misfit, and still no c
       == ["No share: it would be below 0%", "90.91%"]
   })
 }
+
+test "a title and a source's name in capitals are cut short to fit the page" with scenarios {
+  with_tool(() => {
+    title = "MAMMOTH MINE WATER CHEMISTRY AND DOWNGRADIENT MONITORING ROUND NUMBER TWO"
+    name = "WOODCHUCK BROOK BACKGROUND MONUMENT ABOVE MAMMOTH MINE ROAD AND OLD SMOKEHOUSE DAM "
+      + "NEAR GOLD HARBOUR WYOMING"
+    write_file("in.csv", header + rows.replace("Spring", name))
+    svg = piper("--mix Adit '{name}' --title '{title}'").stdout
+
+    // The title's place ends in "NUMBER", and the name's before "NEAR".
+    heading = between(svg, "<text class='title'", "</text>")[0]
+    expect heading.ends_with("…<title>{title}</title>")
+    expect heading.cut_text("…").0.contains("MONITORING ROUND")
+    expect not heading.cut_text("…").0.contains("NUMB")
+
+    source = readback.rows(svg)[3].cells[0]
+    expect source.ends_with("… (second source)")
+    expect source.contains("OLD SMOKE") and not source.contains("NEAR")
+    expect svg.contains("…<title>{name}</title> (second source)")
+  })
+}
