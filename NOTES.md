@@ -83,10 +83,11 @@
   date) or with a date that isn't real exits with 2 before any file is read.
 - The sources' own samples get no share. A source with no balanced sample is an error.
 - In the table, the sources' names are followed by "(first source)" and "(second source)", in the
-  order of `--mix`. If the first's name is over 18 characters wide, the shares' heading reads "Share
-  of the water from the first source".
+  order of `--mix`. Those words are never cut. If the first's name is over 18 characters wide, or
+  too wide for the column, the shares' heading reads "Share of the water from the first source".
 - The legend has room for 12 sites, and the table lists them all. Marks repeat after 40 sites.
-- A name that's too long for its place is cut short, and shown in full as a tooltip. But if that
+- Text is cut short if it's too wide for its place, or has too many characters for it, such as 70 for
+  the title, 40 for an axis and 28 for the legend. Even a misfit is, at about 15 digits. But if that
   would leave the two sources alike in the table, their names are whole there, and fitted to its
   width.
 - The CSV's lines end in LF, and a cell is quoted only if it holds a comma, a quote or a line break.

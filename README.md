@@ -28,6 +28,11 @@ It exits with 1 for a mistake in the data, the sources or a tracer's name, or a 
 usable sample. It exits with 2 for a wrong option or a file that can't be read, and with 3 if the
 output can't be written. Flagged samples aren't themselves an error.
 
+Text that's too long for its place is cut short with `…`, and shown whole as a tooltip. Its width is
+worked out for the figure's fonts: Arial, Liberation Sans or Helvetica Neue. Letters beyond the common
+Latin, Greek and Cyrillic ones are allowed plenty of room, so such a name may be cut sooner than it
+need be. Without any of those fonts, or with rare signs such as `‱`, text can still overrun.
+
 ## Pinning a source
 
 The nearest sample isn't always the one to trust, as when it was taken after road salting. To choose
@@ -215,8 +220,8 @@ Shares:
 
 **Only tested:**
 
-- Reading the options and the CSV and passing them on, skipping empty rows, matching names, filing
-  each row under its site and date, and that a row with all of its values counts as complete.
+- Reading the options and the CSV and passing them on, skipping empty rows, refusing stray quotes,
+  matching names, filing each row under its site and date, and that a row with all of its values counts as complete.
 - Refusing a wrong `--pin` or `--tracer` option, such as a single tracer, and the message for a pinned
   day with no usable sample.
 - Keeping each ion's mg/L, converting it to charge, and choosing an ion's corner.
@@ -231,8 +236,10 @@ Shares:
 
 The tests read finished figures and CSV back and compare them with a separate model, on random
 surveys of up to 13 ions and 20 sites, with repeated dates, blanks, flagged samples, tracers and pins.
-They also run 30,000 samples through the built program. No test shows the figure in a browser, so
-nothing checks that its text fits on the page, or that pointing at a mark picks out the other two.
+They also run 30,000 samples through the built program. Where Chromium is installed, it measures some
+600 figures of long text, to check that none runs off the page or over other text. That has been run
+with Liberation Sans, which has Arial's widths, but not with Helvetica Neue. Nothing checks that
+pointing at a mark picks out the other two.
 
 **Checked at run time:** that no ion is in the wrong sign's triangle, that the waters in a fit have
 the same number of ions, and overflow and indexes.

@@ -1,6 +1,7 @@
 // Positions on the page, and text that fits there.
 import markup
 import unicode
+import ./lettering { Font, units_per_pixel }
 import ./piper { Point }
 import ./water { whole }
 
@@ -8,7 +9,7 @@ pub const width = 1100
 pub const margin = 40
 pub const base_line = 900  // The y of the triangles' bottom edges.
 
-const edge_length = 420.0
+pub const edge_length = 420
 const origin_x = 88.0
 
 // As in SVG, y grows downward.
@@ -21,8 +22,8 @@ pub Pixel is Shown {
 }
 
 pub fn pixel(point: Point) -> Pixel {
-  along = F64(point.along) / F64(whole) * edge_length
-  up = F64(point.up) / F64(whole) * edge_length
+  along = F64(point.along) / F64(whole) * F64(edge_length)
+  up = F64(point.up) / F64(whole) * F64(edge_length)
   Pixel { x: origin_x + along + up / 2.0, y: F64(base_line) - up * 0.75.sqrt() }
 }
 
@@ -39,10 +40,37 @@ pub fn Pixel.angle_to(self, target: Pixel) -> F64 {
   (target.y - @y).atan2(target.x - @x).to_degrees().round_to(1)
 }
 
-pub fn fits(text: Str, columns: Int) -> Bool { unicode.display_width(text) <= columns }
+// Where some text goes. It's limited in pixels by what's beside it, and in columns for brevity.
+pub data Place { font: Font, room: Int, columns: Int }
+
+pub fn Place.new(font: Font, pixels: Int, columns: Int) -> Place {
+  Place { font, room: pixels * units_per_pixel, columns }
+}
+
+// What's left of the place once these words, which are never cut, are in it too.
+pub fn Place.beside(self, words: Str) -> Place {
+  Place { ..self, room: @room - @font.width_of(words) }
+}
+
+pub fn Place.fits(self, text: Str) -> Bool {
+  unicode.display_width(text) <= @columns and @font.width_of(text) <= @room
+}
+
+// The text, or as much of it as fits with an ellipsis.
+pub fn Place.cut(self, text: Str) -> Text {
+  if @fits(text) { return text }
+  var kept = "", rest = @beside("…")
+  for letter in unicode.graphemes(text) {
+    rest = rest.beside(letter)
+    rest.columns -= unicode.display_width(letter)
+    if rest.room < 0 or rest.columns < 1 { break }
+    kept.add(letter)
+  }
+
+  "{kept}…"
+}
 
 // The content of a <text> element. What's too long is cut short, and shown in full as a tooltip.
-pub fn fitted(text: Str, columns: Int) -> Html {
-  if fits(text, columns) { return "{text}" }
-  "{unicode.truncate(text, columns)}<title>{text}</title>"
+pub fn Place.fitted(self, text: Str) -> Html {
+  if @fits(text) { "{text}" } else { "{@cut(text)}<title>{text}</title>" }
 }

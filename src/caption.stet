@@ -1,12 +1,11 @@
 // The lines just above the table that name the tracers.
 import markup
 import unicode
-import ./canvas { fits, margin }
+import ./canvas { Place, margin, width }
 
 const line_height = 24
 
-// As many as fit between the margins, even if every letter is as wide as it's high.
-const line_columns = 78
+const line_place = Place(:body, width - 2 * margin, columns: 78)
 
 // Returns the caption, and the y at which it ends. With no names, there's no caption.
 pub fn draw(names: [Text], top: Int) -> (Html, Int) {
@@ -28,9 +27,9 @@ pub fn draw(names: [Text], top: Int) -> (Html, Int) {
 
 // A phrase is broken only if it's longer than a line, and then between words where it can be.
 fn add_phrase(edit lines: List<Text>, phrase: Str) {
-  if fits(phrase, line_columns) { return add_piece(edit lines, " ", phrase) }
+  if line_place.fits(phrase) { return add_piece(edit lines, " ", phrase) }
   for word in unicode.words(phrase) {
-    if fits(word, line_columns) {
+    if line_place.fits(word) {
       add_piece(edit lines, " ", word)
     } else {
       lines.push("")
@@ -43,5 +42,5 @@ fn add_phrase(edit lines: List<Text>, phrase: Str) {
 fn add_piece(edit lines: List<Text>, gap: Str, piece: Str) {
   last = lines.size - 1
   longer = "{lines[last]}{gap}{piece}"
-  if fits(longer, line_columns) { lines[last] = longer } else { lines.push(piece) }
+  if line_place.fits(longer) { lines[last] = longer } else { lines.push(piece) }
 }

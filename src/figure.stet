@@ -1,6 +1,6 @@
 // Puts the whole SVG file together.
 import markup
-import ./canvas { margin, width }
+import ./canvas { Place, margin, width }
 import ./caption
 import ./frame
 import ./ions { Ion }
@@ -12,6 +12,7 @@ import ./survey { Survey }
 import ./water { Percent }
 
 const style: Html = embed "style.html"
+const title_place = Place(:title, width - 2 * margin, columns: 70)
 
 // All that a figure shows.
 pub data Figure { title: Text, ions: List<Ion>, survey: Survey, tolerance: Percent, mix: Mixing? }
@@ -45,7 +46,7 @@ pub fn Figure.svg(self) -> Text {
     <title>{@title}</title>
     {style}
     <rect width='{width}' height='{height}' fill='white'/>
-    <text class='title' x='{margin}' y='48'>{canvas.fitted(@title, 70)}</text>
+    <text class='title' x='{margin}' y='48'>{title_place.fitted(@title)}</text>
     <text class='quiet' x='{margin}' y='70'>Each axis is a percentage of the positive or the negative charge.</text>
     {frame.draw(@ions)}
     {legend.draw_sites(@survey.sites)}

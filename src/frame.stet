@@ -1,6 +1,6 @@
 // The empty diagram: its three panels, with their grids and labelled axes.
 import markup
-import ./canvas { Pixel, pixel }
+import ./canvas { Pixel, Place, edge_length, pixel }
 import ./ions { Corner, Ion }
 import ./piper { Point, anion_start, gap }
 import ./water { whole }
@@ -91,7 +91,7 @@ fn draw_title(edge: Axis, ions: [Ion]) -> Html {
   to = pixel(edge.to)
   middle = pixel(edge.tick(50))
   is_below = pixel(edge.beyond(50, whole)).y > middle.y + 1.0
-  label = canvas.fitted(names, 40)
+  label = Place(:heading, edge_length, columns: 40).beside(" →").fitted(names)
   (angle, text): (F64, Html) = if from.x < to.x {
     (from.angle_to(to), "{label} →")
   } else {

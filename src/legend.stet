@@ -1,6 +1,6 @@
 // The legends on each side of the diamond: the sites at the left, and the key at the right.
 import markup
-import ./canvas { Pixel, margin }
+import ./canvas { Pixel, Place, margin, width }
 import ./mixing { Mixing }
 import ./piper { Look }
 import ./survey { Site }
@@ -11,12 +11,20 @@ const top = 130
 const spacing = 27
 const key_left = 790
 const room_for_sites = 12
-const name_columns = 28
+const label_indent = 44
 
 fn line_y(line: Int) -> Int { top + spacing * (line + 1) }
 
+// The diamond and its axis's label slope in toward the legend, so each line has less room.
+fn name_place(line: Int) -> Place { Place(:body, 370 - 16 * line, columns: 28) }
+
+// The rest of a line in the key, after these words.
+fn key_place(words: Str, columns: Int) -> Place {
+  Place(:body, width - margin - key_left - label_indent, columns).beside(words)
+}
+
 fn entry(left: Int, line: Int, symbol: Html, label: Html) -> Html {
-  "{symbol}<text x='{left + 44}' y='{line_y(line) + 4}'>{label}</text>\n"
+  "{symbol}<text x='{left + label_indent}' y='{line_y(line) + 4}'>{label}</text>\n"
 }
 
 fn mark_entry(left: Int, line: Int, look: Look, label: Html) -> Html {
@@ -30,7 +38,7 @@ pub fn draw_sites(sites: [Site]) -> Html {
       and look.site == line
       and not look.is_flagged
       and line < sites.size
-      and identical(label, canvas.fitted(sites[line].name, name_columns))
+      and identical(label, name_place(line).fitted(sites[line].name))
   }
 
   claim if succeeds { mark_entry.calls.size == min(sites.size, 12) }
@@ -38,7 +46,7 @@ pub fn draw_sites(sites: [Site]) -> Html {
   var entries = List<Html>()
   for index, site in sites.first_items(room_for_sites) {
     look = Look { site: index, number: 1, is_flagged: false }
-    entries.push(mark_entry(margin, index, look, canvas.fitted(site.name, name_columns)))
+    entries.push(mark_entry(margin, index, look, name_place(index).fitted(site.name)))
   }
 
   if sites.size > room_for_sites {
@@ -66,11 +74,13 @@ pub fn draw_key(tolerance: Percent) -> Html {
 pub fn draw_mixing_key(mix: Mixing) -> Html {
   line: Html = "<path class='mixing' d='M{key_left + 3},{line_y(3)}h26'/>"
   Html.join([
-    entry(key_left, 3, line, "Blends of {canvas.fitted(mix.first.name, 22)}"),
-    key_note(line_y(3) + 22, "and {canvas.fitted(mix.second.name, 26)}"),
+    entry(key_left, 3, line, "Blends of {key_place("Blends of ", 22).fitted(mix.first.name)}"),
+    key_note(line_y(3) + 22, "and {key_place("and ", 26).fitted(mix.second.name)}"),
     key_note(line_y(3) + 46, "A share needs a misfit"),
     key_note(line_y(3) + 64, "of at most {percent_text(mix.max_misfit)}"),
   ])
 }
 
-fn key_note(y: Int, text: Html) -> Html { "<text x='{key_left + 44}' y='{y}'>{text}</text>" }
+fn key_note(y: Int, text: Html) -> Html {
+  "<text x='{key_left + label_indent}' y='{y}'>{text}</text>"
+}

@@ -1,7 +1,7 @@
 // The table below the diagram, which has a row for every sample.
 import markup
-import unicode
-import ./canvas { Pixel, margin, width }
+import ./blend { Misfit }
+import ./canvas { Pixel, Place, margin, width }
 import ./mixing { Estimate, Mixing }
 import ./piper
 import ./spelling { name_key }
@@ -23,7 +23,20 @@ const misfit_x = 780
 const sources_x = 810
 
 const bar_width = 190
-const name_columns = 100
+const name_x = margin + 8
+const share_heading = "Share of the water from "
+
+const name_place = Place(:heading, width - 2 * name_x, columns: 100)
+const warning_place = Place(:body, width - margin - note_x, columns: 90)
+
+// Both sources have the same room, so that they're cut alike if they begin alike.
+const source_place = name_place.beside(Role.second_source.label)
+
+// These two share the space from a note's start to a misfit's end with the widest text beside them.
+const heading_place = Place(:body, misfit_x - note_x, columns: 18).beside("{share_heading}  Misfit")
+
+const misfit_place =
+  Place(:body, misfit_x - note_x, columns: 20).beside("No share: it would be above 100%  ")
 
 // Returns the table, and the y at which it ends.
 pub fn draw(sites: [Site], tolerance: Percent, mix: Mixing?, top: Int) -> (Html, Int) {
@@ -109,7 +122,9 @@ spec fn has_been_listed(site: Int, number: Int) -> Bool {
 
 fn text_cell(x: Int, content: Html) -> Html { "<text x='{x}' y='4'>{content}</text>" }
 
-fn number_cell(x: Int, number: Str) -> Html { "<text class='number' x='{x}' y='4'>{number}</text>" }
+fn number_cell(x: Int, number: Html) -> Html {
+  "<text class='number' x='{x}' y='4'>{number}</text>"
+}
 
 fn draw_headings(mix: Mixing?) -> Html {
   var cells: List<Html> = [
@@ -120,13 +135,13 @@ fn draw_headings(mix: Mixing?) -> Html {
   ]
   if mix is some(sources) {
     // A name that's cut short could be either source's, and a tooltip isn't printed.
-    source: Str = if canvas.fits(sources.first.name, 18) {
+    source: Str = if heading_place.fits(sources.first.name) {
       sources.first.name
     } else {
       "the first source"
     }
 
-    cells.push(text_cell(note_x, "Share of the water from {source}"))
+    cells.push(text_cell(note_x, "{share_heading}{source}"))
     cells.push(number_cell(misfit_x, "Misfit"))
     cells.push(text_cell(sources_x, "Sources sampled on"))
   }
@@ -135,19 +150,18 @@ fn draw_headings(mix: Mixing?) -> Html {
 }
 
 fn are_alike_if_cut(sources: Mixing) -> Bool {
-  name_key(unicode.truncate(sources.first.name, name_columns))
-    == name_key(unicode.truncate(sources.second.name, name_columns))
+  name_key(source_place.cut(sources.first.name)) == name_key(source_place.cut(sources.second.name))
 }
 
 fn draw_site_name(name: Str, role: Role, mix: Mixing?) -> Html {
   band: Html = "<rect class='band' x='{margin}' y='-12' width='{width - 2 * margin}' height='24'/>"
-  x = margin + 8
   if role is not :not_source and mix is some(sources) and are_alike_if_cut(sources) {
     // In print, only the whole name says which source this is, so it's fitted to the band.
-    return "{band}<text class='heading' x='{x}' y='5' textLength='{width - 2 * x}' lengthAdjust='spacingAndGlyphs'>{name}{role.label}</text>"
+    return "{band}<text class='heading' x='{name_x}' y='5' textLength='{width - 2 * name_x}' lengthAdjust='spacingAndGlyphs'>{name}{role.label}</text>"
   }
 
-  "{band}<text class='heading' x='{x}' y='5'>{canvas.fitted(name, name_columns)}{role.label}</text>"
+  place = if role is :not_source { name_place } else { source_place }
+  "{band}<text class='heading' x='{name_x}' y='5'>{place.fitted(name)}{role.label}</text>"
 }
 
 fn draw_row(sample: Sample, site: Size, number: Int, tolerance: Percent) -> Html {
@@ -174,14 +188,14 @@ fn draw_row(sample: Sample, site: Size, number: Int, tolerance: Percent) -> Html
 }
 
 fn warning(message: Str) -> Html {
-  "<text class='warning' x='{note_x}' y='4'>{canvas.fitted(message, 90)}</text>"
+  "<text class='warning' x='{note_x}' y='4'>{warning_place.fitted(message)}</text>"
 }
 
 fn draw_charges(measured: Water) -> Html {
   imbalance = measured.imbalance()
   Html.join([
-    number_cell(positive_x, milliequivalents(measured.positive)),
-    number_cell(negative_x, milliequivalents(measured.negative)),
+    number_cell(positive_x, "{milliequivalents(measured.positive)}"),
+    number_cell(negative_x, "{milliequivalents(measured.negative)}"),
     number_cell(imbalance_x, "{if imbalance > 0 { "+" } else { "" }}{imbalance}%"),
   ])
 }
@@ -198,7 +212,7 @@ fn draw_estimate(estimate: Estimate, colour: Str) -> Html {
   }
 
   if estimate.fit.misfit() is some(misfit) {
-    cells.push(number_cell(misfit_x, "{wording.misfit_percentage(misfit)}%"))
+    cells.push(number_cell(misfit_x, misfit_place.fitted(misfit_text(misfit))))
   }
 
   dates = "{estimate.first.date} and {estimate.second.date}"
@@ -216,3 +230,5 @@ fn draw_share(share: Share, colour: Str) -> Html {
 }
 
 fn share_text(share: Share) -> Text { "{wording.percentage(share)}%" }
+
+fn misfit_text(misfit: Misfit) -> Text { "{wording.misfit_percentage(misfit)}%" }
