@@ -75,6 +75,9 @@ Dilute tracers are fitted as accurately as major ions, **down to 1e-15 meq/L** i
 that, the table says "No share: the tracers are too dilute". A sample has "none of the tracers" only
 if each is 0 or written with `<`.
 
+At any strength, a share is a whole number of millionths. So if one source has about a million times
+as much of the tracers as the sample, even a true blend can get "the fit is poor".
+
 ## The table as CSV
 
 There's a header, and then a row for each sample, in the table's order. Its numbers are the figure's,
@@ -123,11 +126,11 @@ The **samples** have the columns `site` and `date` (such as `2026-03-14`), and o
 mg/L. A value such as `<0.1` counts as 0. A blank means "not measured", which makes the sample
 incomplete: it's listed, but not plotted.
 
-**A stray quote stops the run.** A lone `"`, such as a ditto mark, makes one cell of everything up to the
-next. So in either file, if a row runs over several lines, and two of them each have enough commas to
-be a whole row, the run exits with 1 and gives the line where that row begins. So it does if such a
-row has commas for two in all, and a cell in it runs from a lone `"` on one line to a lone `"` on
-another. Other quoted cells may hold commas and line breaks. To keep a ditto mark, write `""""`.
+**A stray quote stops the run.** A lone `"`, such as a ditto mark, makes one cell of everything up
+to the next. So in either file, if a row runs over several lines, and two of them each have enough
+commas to be a whole row, the run exits with 1 and gives the line where that row begins. It also does
+if a cell runs from a lone `"` on one line to a lone `"` on another, and its row has enough commas for
+two. Other quoted cells may hold commas and line breaks. To keep a ditto mark, write `""""`.
 
 Names match in any letter case, and any run of white space inside one matches a single space. `I`,
 `i`, `İ` and `ı` are one letter, and `‘` and `’` match `'`. Invisible characters, such as a
@@ -221,7 +224,8 @@ Shares:
 **Only tested:**
 
 - Reading the options and the CSV and passing them on, skipping empty rows, refusing stray quotes,
-  matching names, filing each row under its site and date, and that a row with all of its values counts as complete.
+  matching names, filing each row under its site and date, and that a row with all of its values
+  counts as complete.
 - Refusing a wrong `--pin` or `--tracer` option, such as a single tracer, and the message for a pinned
   day with no usable sample.
 - Keeping each ion's mg/L, converting it to charge, and choosing an ion's corner.
