@@ -1,12 +1,5 @@
 # Notes
 
-## Open questions about the spec
-
-- **Should ditto marks stop the run if a wrapped cell has split their row?** Then only one line has a
-  whole row's commas, and the ticket says that other quoted cells are read as before. But a row would
-  vanish (rule 16), so the run stops if both quotes stand alone and the row has commas for two. Stray
-  quotes that touch other text, such as `"dry` and `12"`, still get past in a row that's split so.
-
 ## Rules that must always hold
 
 1. A sample whose positive and negative charges disagree beyond the tolerance is flagged, and no
@@ -31,7 +24,9 @@
     days never change a share.
 15. Writing a name in capitals, with the other apostrophe or with an invisible character never changes
     a sample's site, unless it loses an accent.
-16. A whole row never vanishes into another row's cell.
+16. A whole row never vanishes into another row's cell, so ditto marks stop the run even in a row
+    that a wrapped cell has split. The owner has accepted one limit: stray quotes that touch other
+    text, such as `"dry` and `12"`, can still hide a sample in such a row.
 
 ## Other rules that a user would notice
 
