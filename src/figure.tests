@@ -1,7 +1,8 @@
 // Checks the finished SVG, from the text of the two files.
 import random
-import ./fixtures { between, header, table_rows, unit_ions }
+import ./fixtures { between, header, unit_ions }
 import ./ions
+import ./readback { number }
 import ./survey
 
 fn svg_of(ion_text: Str, sample_text: Str, sources: (Text, Text) = ("Adit", "Spring")) -> Text {
@@ -65,10 +66,6 @@ fn model_share(meq: [F64]) -> F64 {
   low
 }
 
-fn number(text: Str) -> F64 {
-  text.trim_suffix("%").to_float() else panic("that's a number")
-}
-
 test "the marks, flags and shares match the model" {
   var rng = random.new(1), outcomes = Set<Text>()
   for _ in 0..300 {
@@ -94,7 +91,7 @@ test "the marks, flags and shares match the model" {
     expect marks.count("class='flag'") == if is_flagged { 3 } else { 0 }
 
     share = model_share(meq)
-    verdict = table_rows(svg)[2].split_text(" | ")[5]
+    verdict = readback.rows(svg)[2].cells[4]
     if is_flagged {
       expect verdict.starts_with("Flagged")
     } else if share < 0.0 {

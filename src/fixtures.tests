@@ -29,10 +29,3 @@ pub fn survey_of(rows: Str) -> Survey { survey.parse(header + rows, ions.parse(u
 pub fn between(text: Str, start: Str, end: Str) -> List<Text> {
   text.split_text(start)[1..].map(rest => Text(rest.cut_text(end).0))
 }
-
-// The rows of the figure's table as a person reads them, with " | " between the cells.
-pub fn table_rows(svg: Str) -> List<Text> {
-  between(svg, "<g class='row'", "\n").map(row => {
-    between(row, "<text", "</text>").map(cell => Text(cell.cut('>').1 else "")).join(" | ")
-  })
-}

@@ -1,5 +1,5 @@
-import ./fixtures { survey_of, table_rows }
-import ./readback
+import ./fixtures { survey_of }
+import ./readback { row_texts }
 
 test "every sample has a row, which says why it's flagged or missing" {
   found = survey_of("""
@@ -10,7 +10,7 @@ test "every sample has a row, which says why it's flagged or missing" {
     """)
   (drawn, bottom) = draw(found.sites, 5, none, 1000)
   expect bottom == 1000 + 7 * row_height
-  expect table_rows(drawn.text()) == [
+  expect row_texts(drawn.text()) == [
     "Date | + meq/L | − meq/L | Imbalance",
     "Weir",
     "1 | 2026-01-01 | 3.000 | 3.000 | 0.00%",
@@ -29,7 +29,7 @@ test "a share near either end keeps its digits" {
 test "the table shows a site's name in full, where the legend has cut it short" {
   name = "Wheal Margaret mine, outflow of the lower adit, 20 m above the settling pond"
   (drawn, _) = draw(survey_of("\"{name}\",2026-01-01,1,1,1,1,1,1").sites, 5, none, 1000)
-  expect table_rows(drawn.text())[1] == name
+  expect row_texts(drawn.text())[1] == name
 }
 
 // The table's rows as they're printed, with no tooltips. The weir is a quarter the first source.

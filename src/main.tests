@@ -1,7 +1,7 @@
 // These tests run the real main on a simulated machine.
 import server/scenarios { CommandResult, check_all_or_nothing, run_command, write_file }
-import ./fixtures { between, header, table_rows, unit_ions }
-import ./readback
+import ./fixtures { between, header, unit_ions }
+import ./readback { row_texts }
 
 const rows = """
   Adit,2026-01-10,8,10,2,0,19,1
@@ -77,7 +77,7 @@ test "--mix gives each other sample a share, or the reason that it has none" wit
         Weir,2027-01-01,1.4,0.4,0.2,1.6,0.2,0.2
         """,
     )
-    expect table_rows(piper("--mix Adit Spring").stdout) == [
+    expect row_texts(piper("--mix Adit Spring").stdout) == [
       "Date | + meq/L | − meq/L | Imbalance | Share of the water from Adit | Misfit | Sources sampled on",
       "Adit (first source)",
       "1 | 2026-01-10 | 20.000 | 20.000 | 0.00%",
@@ -94,9 +94,9 @@ test "--mix gives each other sample a share, or the reason that it has none" wit
       "6 | 2026-06-10 | 1.000 | 1.000 | 0.00% | No share: it would be below 0% | 100.00% | 2026-01-10 and 2026-06-01",
       "7 | 2027-01-01 | 2.000 | 2.000 | 0.00% | No share: the sources are too alike | 2027-01-01 and 2026-06-01",
     ]
-    expect table_rows(piper("--mix Spring Adit").stdout)[8].contains("| 75.0% |")
-    expect table_rows(piper("--mix Adit Spring --tolerance 9").stdout)[9].contains("| 21.2% |")
-    expect table_rows(piper("--mix Adit Spring --max-misfit 40").stdout)[11].contains("| 26.6% |")
+    expect row_texts(piper("--mix Spring Adit").stdout)[8].contains("| 75.0% |")
+    expect row_texts(piper("--mix Adit Spring --tolerance 9").stdout)[9].contains("| 21.2% |")
+    expect row_texts(piper("--mix Adit Spring --max-misfit 40").stdout)[11].contains("| 26.6% |")
   })
 }
 
@@ -186,7 +186,7 @@ fn write_inputs(ion_text: Str, sample_text: Str) {
 fn expect_one_adit(svg: Str) {
   expect readback.site_legend(svg).map(entry => entry.label) == ["Main adit", "Upstream", "Weir"]
   expect readback.tracks(svg).map(track => track.stops.size) == [2, 2, 2]
-  expect table_rows(svg).last()
+  expect row_texts(svg).last()
     == "1 | 2026-01-10 | 6.750 | 6.750 | 0.00% | 50.0% | 0.00% | 2026-01-10 and 2026-01-10"
 }
 
@@ -277,7 +277,7 @@ test "the table says whose share it shows, though the sources' names begin alike
         """,
     )
     options = "--mix 'Nant y Bai tailings seep' 'Nant y Bai tailings bypass' --max-misfit 100"
-    expect table_rows(piper(options).stdout) == [
+    expect row_texts(piper(options).stdout) == [
       "Date | + meq/L | − meq/L | Imbalance | Share of the water from the first source | Misfit | Sources sampled on",
       "Nant y Bai tailings bypass (second source)",
       "1 | 2026-01-10 | 2.000 | 2.000 | 0.00%",
@@ -309,7 +309,7 @@ test "--tracer gives a share where other ions have reacted, and moves no mark" w
     expect piper("--mix Adit Upstream --tracer cl --tracer SO4 --tracer Mg -o out.svg")
       == CommandResult {}
     svg = scenarios.read_file("out.svg") else panic("it was saved")
-    expect table_rows(svg).last()
+    expect row_texts(svg).last()
       == "1 | 2026-01-10 | 7.500 | 7.500 | 0.00% | 25.0% | 0.00% | 2026-01-10 and 2026-01-10"
     expect readback.marks(svg) == readback.marks(plain)
     expect readback.caption(svg) == [(1000.0, "Shares are fitted on Mg, SO4, Cl")]
@@ -499,8 +499,8 @@ test "--pin changes the figure's shares and mixing lines, and no mark or link" w
     svg = scenarios.read_file("out.svg") else panic("it was saved")
     expect readback.marks(svg) == readback.marks(plain)
     expect readback.tracks(svg) == readback.tracks(plain)
-    expect table_rows(svg)
-      == table_rows(plain)[..7] + [
+    expect row_texts(svg)
+      == row_texts(plain)[..7] + [
         "1 | 2025-10-12 | 9.000 | 9.000 | 0.00% | 25.0% | 0.00% | 2026-01-10 and 2025-10-10",
         "2 | 2026-01-24 | 13.000 | 13.000 | 0.00% | 50.0% | 0.00% | 2026-01-10 and 2025-10-10",
       ]
@@ -591,11 +591,11 @@ test "a pin never makes a flagged sample stand for its source" with scenarios {
     options = "--mix Adit Spring --pin Adit 2025-01-10"
     expect piper(options)
       == refusal(1, "--pin: every complete sample from 'Adit' on 2025-01-10 is flagged")
-    expect table_rows(piper("{options} --tolerance 7").stdout)[7]
+    expect row_texts(piper("{options} --tolerance 7").stdout)[7]
       .ends_with("| 2025-01-10 and 2026-01-10")
 
     write_file("in.csv", "{header}{flagged}{rows}\nAdit,2025-01-10,4.7,5.2,1.1,0.8,9.6,0.6")
-    expect table_rows(piper(options).stdout)[8]
+    expect row_texts(piper(options).stdout)[8]
       == "1 | 2026-01-10 | 6.500 | 6.500 | 0.00% | 50.0% | 0.00% | 2025-01-10 and 2026-01-10"
   })
 }

@@ -191,6 +191,7 @@ fn bar(row: Str) -> Bar? {
 }
 
 fn without_tooltip(element: Str) -> Text {
+  expect element.contains("<title>") == element.contains("…<title>")  // Only cut text has one.
   "{element.cut_text("<title>").0}{element.cut_text("</title>").1 else ""}"
 }
 
@@ -208,6 +209,11 @@ pub fn rows(svg: Str) -> List<Row> {
       bar: bar(row),
     }
   })
+}
+
+// The same rows as a person reads them: any mark's number, and then the cells, parted by " | ".
+pub fn row_texts(svg: Str) -> List<Text> {
+  rows(svg).map(row => (row.marks.map(mark => mark.number) + row.cells).join(" | "))
 }
 
 pub fn page_height(svg: Str) -> F64 {
