@@ -1,45 +1,31 @@
 // Checks that the parts of a finished figure agree with the model, and with each other.
 import csv
 import random
-import ./export
-import ./figure { Figure }
-import ./ions
-import ./mixing { Mixing }
+import ./fixtures { Choices, csv_from, svg_from }
 import ./model { Survey, Visit, either_survey, random_survey, sources, traced_survey }
 import ./readback { Spot, Symbol, are_at, number }
-import ./survey
-import ./tracers
 import ./water { Hundredths, Percent }
 
 const roles: [Str; 2] = [" (first source)", " (second source)"]
 
 fn percent(amount: Int) -> Percent { Hundredths.units(100 * amount) }
 
-fn contents_of(given: Survey, is_mixed: Bool) -> Figure {
-  ion_table = ions.parse(given.ion_file())
-  found = survey.parse(given.sample_file(), ion_table)
-  tolerance = percent(given.tolerance)
-  var mix: Mixing? = none
-  if is_mixed {
-    fitted = tracers.find(ion_table, given.tracers)
-    mix = Mixing(
-      found.sites,
-      (sources[0], sources[1]),
-      tolerance,
-      percent(given.max_misfit),
-      fitted,
-      given.pins,
-    )
+fn choices_of(given: Survey, is_mixed: Bool) -> Choices {
+  Choices {
+    tolerance: percent(given.tolerance),
+    mix: if is_mixed { (sources[0], sources[1]) } else { none },
+    max_misfit: percent(given.max_misfit),
+    tracers: given.tracers,
+    pins: given.pins,
   }
-
-  Figure { title: "Test", ions: ion_table, survey: found, tolerance, mix }
 }
 
-fn figure_of(given: Survey, is_mixed: Bool) -> Text { contents_of(given, is_mixed).svg() }
+fn figure_of(given: Survey, is_mixed: Bool) -> Text {
+  svg_from(given.ion_file(), given.sample_file(), choices_of(given, is_mixed))
+}
 
 fn csv_of(given: Survey, is_mixed: Bool) -> List<List<Text>> {
-  shown = contents_of(given, is_mixed)
-  csv.rows(export.table_csv(shown.ions, shown.survey.sites, shown.tolerance, shown.mix), ',')
+  csv.rows(csv_from(given.ion_file(), given.sample_file(), choices_of(given, is_mixed)), ',')
 }
 
 fn svg_of(given: Survey) -> Text { figure_of(given, is_mixed: given.can_mix()) }

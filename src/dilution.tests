@@ -1,14 +1,9 @@
 // Checks the CSV's estimates against the file's own numbers, however dilute the tracers are.
 import csv
 import random { Rng }
-import ./export
-import ./fixtures { header, unit_ions }
-import ./ions
-import ./mixing { Mixing }
+import ./fixtures { Choices, csv_from, header, unit_ions }
 import ./model { sources, traced_survey }
 import ./readback { number }
-import ./survey
-import ./tracers
 import ./water { Percent }
 
 // What the CSV says of one sample's fit.
@@ -16,10 +11,14 @@ data Outcome { note: Text, share: Text, misfit: Text, worst_ion: Text }
 
 // Nothing is flagged, so the tracers can be diluted without regard to the balance.
 fn outcomes(ion_file: Str, sample_file: Str, names: [Text], limit: Percent = 10) -> List<Outcome> {
-  ion_table = ions.parse(ion_file)
-  sites = survey.parse(sample_file, ion_table).sites
-  mix = Mixing(sites, (sources[0], sources[1]), 100, limit, tracers.find(ion_table, names))
-  csv.rows(export.table_csv(ion_table, sites, 100, mix), ',')[1..].map(row => {
+  choices = Choices {
+    tolerance: 100,
+    mix: (sources[0], sources[1]),
+    max_misfit: limit,
+    tracers: names,
+  }
+
+  csv.rows(csv_from(ion_file, sample_file, choices), ',')[1..].map(row => {
     Outcome { note: row[6], share: row[8], misfit: row[9], worst_ion: row[10] }
   })
 }

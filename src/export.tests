@@ -1,7 +1,5 @@
 import csv
-import ./fixtures { header, survey_of, unit_ions }
-import ./ions
-import ./survey
+import ./fixtures { Choices, csv_from, header, survey_of, unit_ions }
 
 test "a cell is quoted only if it holds a comma, a quote or a line break" {
   expect line(["a,b", "a\"b", "a\nb", "a\rb"]) == "\"a,b\",\"a\"\"b\",\"a\nb\",\"a\rb\"\n"
@@ -29,15 +27,14 @@ test "a change has three decimals, with a half rounded away from 0, and is never
 }
 
 test "a change is exact even for an ion so heavy that rounding its charge would show" {
-  ion_table = ions.parse("{unit_ions}Humate,50000,-1")
-  sites = survey.parse(
+  listed = csv_from(
+    "{unit_ions}Humate,50000,-1",
     header.replace("\n", ",Humate\n") + """
       Adit,2026-01-01,0,8,0,0,8,0,0.04
       Spring,2026-01-01,4,0,0,4,0,0,8.02
       Weir,2026-01-01,3,2,0,3,2,0,5.012
       """,
-    ion_table,
-  ).sites
-  mix = Mixing(sites, ("Adit", "Spring"), 5, 10)
-  expect table_csv(ion_table, sites, 5, mix).ends_with(",0.000,-1.013\n")
+    Choices { mix: ("Adit", "Spring") },
+  )
+  expect listed.ends_with(",0.000,-1.013\n")
 }

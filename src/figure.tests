@@ -1,16 +1,9 @@
 // Checks the finished SVG, from the text of the two files.
 import random
-import ./fixtures { between, header, unit_ions }
-import ./ions
+import ./fixtures { Choices, between, header, svg_from, unit_ions }
 import ./readback { number }
-import ./survey
 
-fn svg_of(ion_text: Str, sample_text: Str, sources: (Text, Text) = ("Adit", "Spring")) -> Text {
-  ion_table = ions.parse(ion_text)
-  found = survey.parse(sample_text, ion_table)
-  mix = Mixing(found.sites, sources, 5, 10)
-  Figure { title: "Test", ions: ion_table, survey: found, tolerance: 5, mix }.svg()
-}
+const mixed = Choices { mix: ("Adit", "Spring") }
 
 // A model in plain floats and page coordinates, which shares no code with the program. A water is
 // its meq/L of Ca, Mg, Na, HCO3, SO4 and Cl.
@@ -76,9 +69,10 @@ test "the marks, flags and shares match the model" {
       (part * adit[i] + (1.0 - part) * spring[i]) * strength * (0.85 + 0.3 * rng.float())
     })
 
-    svg = svg_of(
+    svg = svg_from(
       real_ions,
       header + csv_row("Weir", meq) + csv_row("Adit", adit) + csv_row("Spring", spring),
+      mixed,
     )
 
     marks = between(svg, "<g class='sample'>", "\n")[0]
@@ -113,11 +107,10 @@ test "the marks, flags and shares match the model" {
 test "names can't add markup to the figure" {
   name = "<g class='sample'>&"
   rows = "{name},2026-01-01,1,1,1,1,1,1,1\nSpring,2026-01-01,2,2,2,2,2,2,1"
-  svg = svg_of(
-    "{unit_ions}<script>,99,1",
-    header.replace("\n", ",<script>\n") + rows,
-    (name, "Spring"),
-  )
+  svg = svg_from("{unit_ions}<script>,99,1", header.replace("\n", ",<script>\n") + rows, Choices {
+    mix: (name, "Spring"),
+  })
+
   expect svg.count("<g class='sample'>") == 2 and not svg.contains("<script")
 }
 
@@ -134,10 +127,9 @@ test "damaged input is drawn or refused, and never crashes" (
   original = if is_in_ions { real_ions } else { samples[..] }
   at = Int(position) % original.size
   damaged = "{original[..at]}{replacement}{original[at + 1..]}"
-  svg = (if is_in_ions { svg_of(damaged, samples) } else { svg_of(real_ions, damaged) }) catch _ {
-    return
-  }
-
+  ion_file: Str = if is_in_ions { damaged } else { real_ions }
+  sample_file: Str = if is_in_ions { samples } else { damaged }
+  svg = svg_from(ion_file, sample_file, mixed) catch _ { return }
   expect svg.ends_with("</svg>\n")
   expect between(svg, "transform='", "'").all(transform => not transform.contains("NaN"))
 }
@@ -146,7 +138,7 @@ test "damaged input is drawn or refused, and never crashes" (
 test "every class that the figure uses is in its style sheet" {
   flagged = "Weir,2026-02-01,60,34,15,73,900,14\n"
   rows = csv_row("Adit", adit) + csv_row("Spring", spring) + csv_row("Weir", spring) + flagged
-  svg = svg_of(real_ions, header + rows)
+  svg = svg_from(real_ions, header + rows, mixed)
   rules = between(svg, "<style>", "</style>").join("")
   for name in between(svg, "class='", "'")
       .flat_map(names => names.words().map(name => Text(name))) {
