@@ -1,9 +1,8 @@
 // Checks that the parts of a finished figure agree with the model, and with each other.
-import csv
 import random
-import ./fixtures { Choices, csv_from, svg_from }
+import ./fixtures { Choices, csv_from, csv_header, mixing_header, svg_from }
 import ./model { Survey, Visit, either_survey, random_survey, sources, traced_survey }
-import ./readback { Spot, Symbol, are_at, number }
+import ./readback { Line, Spot, Symbol, are_at, csv_lines, number }
 import ./water { Hundredths, Percent }
 
 const roles: [Str; 2] = [" (first source)", " (second source)"]
@@ -24,8 +23,11 @@ fn figure_of(given: Survey, is_mixed: Bool) -> Text {
   svg_from(given.ion_file(), given.sample_file(), choices_of(given, is_mixed))
 }
 
-fn csv_of(given: Survey, is_mixed: Bool) -> List<List<Text>> {
-  csv.rows(csv_from(given.ion_file(), given.sample_file(), choices_of(given, is_mixed)), ',')
+fn csv_of(given: Survey, is_mixed: Bool) -> List<Line> {
+  text = csv_from(given.ion_file(), given.sample_file(), choices_of(given, is_mixed))
+  expect text.lines()[0]
+    == if is_mixed { mixing_header(given.ions.map(ion => ion.name)) } else { csv_header }
+  csv_lines(text)
 }
 
 fn svg_of(given: Survey) -> Text { figure_of(given, is_mixed: given.can_mix()) }
@@ -253,8 +255,8 @@ test "an ion that isn't a tracer never changes a share" (seed: u32) {
 }
 
 // The CSV's rows for the sites that aren't sources.
-fn estimate_rows(given: Survey) -> List<List<Text>> {
-  csv_of(given, is_mixed: true).filter(row => row[7] == "")
+fn estimate_rows(given: Survey) -> List<Line> {
+  csv_of(given, is_mixed: true).filter(line => line.source == "")
 }
 
 test "a pinned source's samples from other days never change an estimate" (seed: u32) {
@@ -406,16 +408,16 @@ test "the random surveys with pins have the awkward cases in them" {
 }
 
 // What the figure's table should say of a row of the CSV.
-fn as_in_figure(row: [Text]) -> List<Text> {
-  var cells: List<Text> = [row[2], row[3], row[4]]
-  if row[5] != "" {
-    cells.push("{if number(row[5]) > 0.0 { "+" } else { "" }}{row[5]}%")
+fn as_in_figure(line: Line) -> List<Text> {
+  var cells: List<Text> = [line.date, line.positive, line.negative]
+  if line.imbalance != "" {
+    cells.push("{if number(line.imbalance) > 0.0 { "+" } else { "" }}{line.imbalance}%")
   }
 
-  cells.push(row[6])
-  if row.size > 7 {
-    cells += row[8..10].filter(cell => cell != "").map(cell => "{cell}%")
-    if row[11] != "" or row[12] != "" { cells.push("{row[11]} and {row[12]}") }
+  cells.push(line.note)
+  cells += [line.share, line.misfit].filter(cell => cell != "").map(cell => "{cell}%")
+  if line.first_date != "" or line.second_date != "" {
+    cells.push("{line.first_date} and {line.second_date}")
   }
 
   cells.filter(cell => cell != "")
@@ -425,7 +427,7 @@ test "the CSV and the figure's table agree on every sample, number and reason" (
   given = either_survey(seed)
   is_mixed = each(false, true) and given.can_mix()
   lines = csv_of(given, is_mixed)
-  var next = 1, heading = "", place = 0
+  var next = 0, heading = "", place = 0
   for row in readback.rows(figure_of(given, is_mixed))[1..] {
     if row.cells.size == 1 {
       heading = row.cells[0]
@@ -436,10 +438,9 @@ test "the CSV and the figure's table agree on every sample, number and reason" (
     line = lines[next]
     next += 1
     place += 1
-    expect line.size == lines[0].size and (line.size > 7) == is_mixed
     expect heading
-      == if is_mixed and line[7] != "" { "{line[0]} ({line[7]} source)" } else { line[0] }
-    expect line[1] == "{place}" and row.marks.all(mark => mark.number == line[1])
+      == if line.source != "" { "{line.site} ({line.source} source)" } else { line.site }
+    expect line.number == "{place}" and row.marks.all(mark => mark.number == line.number)
     expect as_in_figure(line) == row.cells
   }
 
@@ -450,7 +451,7 @@ test "the worst ion is the model's" (seed: u32) {
   given = either_survey(seed)
   if not given.can_mix() { return }
   visits = given.sites().flat_map(site => given.history(site))
-  expect csv_of(given, is_mixed: true)[1..].map(line => line[10])
+  expect csv_of(given, is_mixed: true).map(line => line.worst_ion)
     == visits.map(visit => given.estimate(visit)?.worst_ion else "")
 }
 
@@ -460,9 +461,8 @@ test "changes are given exactly where a share is, and each is the sample minus t
   given = either_survey(seed)
   if not given.can_mix() { return }
   lines = csv_of(given, is_mixed: true)
-  expect lines[0][13..] == given.ions.map(ion => "{ion.name} change")
   for at, visit in given.sites().flat_map(site => given.history(site)) {
-    (share_cell, cells) = (lines[at + 1][8], lines[at + 1][13..])
+    (share_cell, cells) = (lines[at].share, lines[at].changes)
     if given.estimate(visit) is some(estimate) and estimate.verdict is :share(share) {
       expect share_cell != ""
       for ion, change in given.changes(visit, estimate, share) {

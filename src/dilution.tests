@@ -1,9 +1,8 @@
 // Checks the CSV's estimates against the file's own numbers, however dilute the tracers are.
-import csv
 import random { Rng }
 import ./fixtures { Choices, csv_from, header, unit_ions }
 import ./model { sources, traced_survey }
-import ./readback { number }
+import ./readback { csv_lines, number }
 import ./water { Percent }
 
 // What the CSV says of one sample's fit.
@@ -18,8 +17,8 @@ fn outcomes(ion_file: Str, sample_file: Str, names: [Text], limit: Percent = 10)
     tracers: names,
   }
 
-  csv.rows(csv_from(ion_file, sample_file, choices), ',')[1..].map(row => {
-    Outcome { note: row[6], share: row[8], misfit: row[9], worst_ion: row[10] }
+  csv_lines(csv_from(ion_file, sample_file, choices)).map(line => {
+    Outcome { note: line.note, share: line.share, misfit: line.misfit, worst_ion: line.worst_ion }
   })
 }
 

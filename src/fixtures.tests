@@ -30,6 +30,14 @@ pub const header = "site,date,Ca,Mg,Na,HCO3,SO4,Cl\n"
 
 pub fn survey_of(rows: Str) -> Survey { survey.parse(header + rows, ions.parse(unit_ions)) }
 
+pub const csv_header = "site,number,date,positive_meq_l,negative_meq_l,imbalance_pct,note"
+
+// The CSV's header with --mix, for an ion table with these names.
+pub fn mixing_header(ion_names: [Str]) -> Text {
+  changes = ion_names.map(name => "{name} change").join(",")
+  "{csv_header},source,share_pct,misfit_pct,worst_ion,first_date,second_date,{changes}"
+}
+
 // The command's options, for a test that goes round the command.
 pub data Choices {
   tolerance: Percent = 5,

@@ -1,6 +1,6 @@
 // These tests run the real main on a simulated machine.
 import server/scenarios { CommandResult, check_all_or_nothing, run_command, write_file }
-import ./fixtures { between, header, unit_ions }
+import ./fixtures { between, csv_header, header, mixing_header, unit_ions }
 import ./readback { row_texts }
 
 const rows = """
@@ -336,8 +336,6 @@ test "--tracer needs --mix, and two different ions from the table" with scenario
   })
 }
 
-const csv_header = "site,number,date,positive_meq_l,negative_meq_l,imbalance_pct,note"
-
 // Compares what --csv gives with the whole of these lines, as it's printed and as it's saved.
 fn expect_csv(options: Str, lines: [Str]) {
   expected = lines.join("\n") + "\n"
@@ -378,15 +376,15 @@ test "the CSV never replaces an input, and one that can't be saved is an error" 
   })
 }
 
-const mixing_header = csv_header
-  + ",source,share_pct,misfit_pct,worst_ion,first_date,second_date,"
-  + "Ca change,Mg change,Na change,Fe change,HCO3 change,SO4 change,Cl change"
+const round_csv_header = mixing_header(["Ca", "Mg", "Na", "HCO3", "SO4", "Cl"])
+const iron_csv_header = mixing_header(["Ca", "Mg", "Na", "Fe", "HCO3", "SO4", "Cl"])
+const trace_csv_header = mixing_header(["Ca", "Mg", "Na", "HCO3", "SO4", "Cl", "Cs", "Tl"])
 
 test "with tracers, the CSV says what the stream lost" with scenarios {
   with_tool(() => {
     write_inputs(iron_ions, iron_header + reacted_rows)
     expect_csv("--mix Adit Upstream --tracer SO4 --tracer Cl", [
-      mixing_header,
+      iron_csv_header,
       `Adit,1,2026-01-10,21.000,21.000,0.00,,first,,,,,,,,,,,,`,
       `Upstream,1,2026-01-10,5.000,5.000,0.00,,second,,,,,,,,,,,,`,
       `Weir,1,2026-01-10,7.500,7.500,0.00,,,25.0,0.00,,2026-01-10,2026-01-10,0.000,0.000,0.000,-42.000,-91.500,0.000,0.000`,
@@ -401,7 +399,7 @@ test "without tracers, the CSV names the ion that spoils a fit" with scenarios {
       "{iron_header}{reacted_rows}\nBridge,2026-01-10,110,36,34.5,84,122,492,26.625",
     )
     expect_csv("--mix Adit Upstream", [
-      mixing_header,
+      iron_csv_header,
       `Adit,1,2026-01-10,21.000,21.000,0.00,,first,,,,,,,,,,,,`,
       `Upstream,1,2026-01-10,5.000,5.000,0.00,,second,,,,,,,,,,,,`,
       `Weir,1,2026-01-10,7.500,7.500,0.00,No share: the fit is poor,,,21.19,HCO3,2026-01-10,2026-01-10,,,,,,,`,
@@ -428,7 +426,7 @@ test "the CSV gives each reason for no share, and leaves empty what doesn't appl
         """,
     )
     expect_csv("--mix Adit Upstream --tracer SO4 --tracer Mg", [
-      mixing_header,
+      iron_csv_header,
       `Weir,1,2026-01-01,9.000,7.500,9.10,Flagged: its charges disagree by more than 5%,,,,,,,,,,,,,`,
       `Weir,2,2026-01-02,,,,"Incomplete, so not plotted: no value for Fe",,,,,,,,,,,,,`,
       `Weir,3,2026-01-03,4.000,4.000,0.00,No share: it has none of the tracers,,,,,2026-01-10,2026-01-10,,,,,,,`,
@@ -456,7 +454,7 @@ test "sources can be too alike in their tracers, however much else differs" with
         """,
     )
     expect_csv("--mix Upstream Adit --tracer cl --tracer 'NA,  dissolved' --tracer Cl", [
-      mixing_header.replace("Na change", `"Na, dissolved change"`),
+      iron_csv_header.replace("Na change", `"Na, dissolved change"`),
       `Adit,1,2026-01-10,20.050,20.050,0.00,,second,,,,,,,,,,,,`,
       `Adit,2,2026-06-10,22.000,22.000,0.00,,second,,,,,,,,,,,,`,
       `Upstream,1,2026-01-10,5.000,5.000,0.00,,first,,,,,,,,,,,,`,
@@ -479,7 +477,7 @@ test "--pin takes a source from one day, though another is nearer" with scenario
   with_tool(() => {
     write_inputs(iron_ions, iron_header + salted_rows)
     expect_csv("--mix Adit Upstream --pin Upstream 2025-10-10", [
-      mixing_header,
+      iron_csv_header,
       `Adit,1,2026-01-10,21.000,21.000,0.00,,first,,,,,,,,,,,,`,
       `Upstream,1,2025-10-10,5.000,5.000,0.00,,second,,,,,,,,,,,,`,
       `Upstream,2,2026-01-10,9.000,9.000,0.00,,second,,,,,,,,,,,,`,
@@ -527,7 +525,7 @@ test "both sources can be pinned, in either order, and with tracers" with scenar
     (adit, upstream) = ("--pin 'main  adit' 2025-04-10", "--pin UPSTREAM 2025-10-10")
     pins = each("{upstream} {adit}", "{adit} {upstream}")
     expect_csv("--mix 'Main adit' Upstream {pins} --tracer SO4 --tracer Cl", [
-      mixing_header,
+      iron_csv_header,
       `Main adit,1,2025-04-10,21.000,21.000,0.00,,first,,,,,,,,,,,,`,
       `Main adit,2,2026-01-10,10.500,10.500,0.00,,first,,,,,,,,,,,,`,
       `Upstream,1,2025-10-10,5.000,5.000,0.00,,second,,,,,,,,,,,,`,
@@ -554,7 +552,7 @@ test "a pin takes the day's first complete sample, and the other source goes by 
         """,
     )
     expect_csv("--mix Adit Upstream --pin Adit 2026-01-10", [
-      mixing_header,
+      iron_csv_header,
       `Adit,1,2026-01-10,,,,"Incomplete, so not plotted: no value for Mg",first,,,,,,,,,,,,`,
       `Adit,2,2026-01-10,21.000,21.000,0.00,,first,,,,,,,,,,,,`,
       `Adit,3,2026-01-10,10.500,10.500,0.00,,first,,,,,,,,,,,,`,
@@ -647,8 +645,6 @@ test "tracers of a microgram per litre or less give true shares" with scenarios 
   })
 }
 
-const plain_mixing_header = mixing_header.replace("Fe change,", "")
-
 test "dilute tracers give true misfits, worst ions and reasons" with scenarios {
   with_tool(() => {
     write_inputs(
@@ -663,7 +659,7 @@ test "dilute tracers give true misfits, worst ions and reasons" with scenarios {
         """,
     )
     expect_csv("--mix Adit Upstream --tracer Cs --tracer Tl", [
-      "{plain_mixing_header},Cs change,Tl change",
+      trace_csv_header,
       `Adit,1,2026-01-10,21.100,21.000,0.24,,first,,,,,,,,,,,,,`,
       `Upstream,1,2026-01-10,5.100,5.000,1.00,,second,,,,,,,,,,,,,`,
       `Weir,1,2026-01-10,9.100,9.000,0.56,,,25.0,1.81,Cs,2026-01-10,2026-01-10,0.000,0.000,0.000,0.000,0.000,0.000,0.000,0.000`,
@@ -696,7 +692,7 @@ test "a Turkish name in capitals is the same site" with scenarios {
         """,
     )
     expect_csv("--mix Kızıl Upstream", [
-      plain_mixing_header,
+      round_csv_header,
       "Kızıl,1,2025-01-10,21.000,21.000,0.00,,first,,,,,,,,,,,",
       "Kızıl,2,2026-01-10,11.500,11.500,0.00,,first,,,,,,,,,,,",
       "Upstream,1,2026-01-10,2.000,2.000,0.00,,second,,,,,,,,,,,",
@@ -721,7 +717,7 @@ test "a curly apostrophe or an invisible character doesn't split a site, but an 
         """,
     )
     expect_csv("--mix 'Miner’s adit' Upstream", [
-      plain_mixing_header,
+      round_csv_header,
       "Miner's adit,1,2025-01-10,21.000,21.000,0.00,,first,,,,,,,,,,,",
       "Miner's adit,2,2026-01-10,11.500,11.500,0.00,,first,,,,,,,,,,,",
       "Upstream,1,2026-01-10,2.000,2.000,0.00,,second,,,,,,,,,,,",
@@ -770,7 +766,7 @@ test "a quoted remark may have commas, line breaks and ditto marks" with scenari
     result = piper("--mix Adit Upstream --csv")
     expect result.exit_code == 0
       and result.stdout.lines() == [
-        plain_mixing_header,
+        round_csv_header,
         `Adit,1,2026-01-10,21.000,21.000,0.00,,first,,,,,,,,,,,`,
         `Upstream,1,2026-01-10,5.000,5.000,0.00,,second,,,,,,,,,,,`,
         `Weir,1,2026-01-10,9.000,9.000,0.00,,,25.0,0.00,,2026-01-10,2026-01-10,0.000,0.000,0.000,0.000,0.000,0.000`,
@@ -792,7 +788,7 @@ test "a share that's out of range has the nearer source's misfit, and still no c
         """,
     )
     expect_csv("--mix Adit Upstream", [
-      plain_mixing_header,
+      round_csv_header,
       `Adit,1,2026-01-10,10.000,10.000,0.00,,first,,,,,,,,,,,`,
       `Upstream,1,2026-01-10,1.000,1.000,0.00,,second,,,,,,,,,,,`,
       `Salt,1,2026-01-10,11.000,11.000,0.00,No share: it would be below 0%,,,90.91,Na,2026-01-10,2026-01-10,,,,,,`,

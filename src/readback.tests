@@ -1,4 +1,5 @@
-// Reads a finished figure back into what a person would see in it.
+// Reads a finished figure or CSV back into what a person would see in it.
+import csv
 import ./fixtures { between }
 
 pub data Spot { x: F64, y: F64 }
@@ -227,3 +228,50 @@ pub fn caption(svg: Str) -> List<(F64, Text)> {
   start = lines.find_where(line => line.contains(">Shares are fitted on")) else return []
   lines[start..].map(line => (number(attribute(line, "y")), words(line)))
 }
+
+// A sample's line of the CSV. Without --mix, the cells from `source` on are empty.
+pub data Line {
+  site: Text,
+  number: Text,
+  date: Text,
+  positive: Text,
+  negative: Text,
+  imbalance: Text,
+  note: Text,
+  source: Text,
+  share: Text,
+  misfit: Text,
+  worst_ion: Text,
+  first_date: Text,
+  second_date: Text,
+  changes: List<Text>,
+}
+
+// The reader fails if a line isn't as wide as the header.
+pub fn csv_lines(text: Str) -> List<Line> {
+  var reader = csv.named_reader(text, ','), lines = List<Line>()
+  while reader.next() {
+    lines.push(Line {
+      site: cell(reader, "site"),
+      number: cell(reader, "number"),
+      date: cell(reader, "date"),
+      positive: cell(reader, "positive_meq_l"),
+      negative: cell(reader, "negative_meq_l"),
+      imbalance: cell(reader, "imbalance_pct"),
+      note: cell(reader, "note"),
+      source: cell(reader, "source"),
+      share: cell(reader, "share_pct"),
+      misfit: cell(reader, "misfit_pct"),
+      worst_ion: cell(reader, "worst_ion"),
+      first_date: cell(reader, "first_date"),
+      second_date: cell(reader, "second_date"),
+      changes: reader.names
+        .filter(name => name.ends_with(" change"))
+        .map(name => cell(reader, name)),
+    })
+  }
+
+  lines
+}
+
+fn cell(reader: csv.Reader, heading: Str) -> Text { reader.get(heading) else "" }
