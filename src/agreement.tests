@@ -23,6 +23,12 @@ fn figure_of(given: Survey, is_mixed: Bool) -> Text {
   svg_from(given.ion_file(), given.sample_file(), choices_of(given, is_mixed))
 }
 
+fn svg_of(given: Survey) -> Text { figure_of(given, is_mixed: given.can_mix()) }
+
+fn table_of(given: Survey) -> List<List<Text>> {
+  readback.rows(svg_of(given)).map(row => row.cells)
+}
+
 fn csv_of(given: Survey, is_mixed: Bool) -> List<Line> {
   text = csv_from(given.ion_file(), given.sample_file(), choices_of(given, is_mixed))
   expect text.lines()[0]
@@ -30,7 +36,53 @@ fn csv_of(given: Survey, is_mixed: Bool) -> List<Line> {
   csv_lines(text)
 }
 
-fn svg_of(given: Survey) -> Text { figure_of(given, is_mixed: given.can_mix()) }
+// The CSV's rows for the sites that aren't sources.
+fn estimate_rows(given: Survey) -> List<Line> {
+  csv_of(given, is_mixed: true).filter(line => line.source == "")
+}
+
+// The surveys that the tests below draw.
+
+test "the random surveys have the awkward cases in them" {
+  surveys = List.filled_by(100, seed => random_survey(u32(seed)))
+  histories = surveys.flat_map(given => given.sites().map(site => given.history(site)))
+  expect surveys.any(given => given.sites().size > 12)
+  expect surveys.any(given => given.ions.size > 10)
+  expect surveys.any(given => given.visits.any(visit => given.is_flagged(visit)))
+  expect histories.any(visits => visits.all(visit => visit.blank is not none))
+  expect histories.any(visits => visits.size > 2 and visits[1].blank is not none)
+  expect histories.any(visits => visits.size > 1 and visits[0].date == visits[1].date)
+
+  mixed = surveys.filter(given => given.can_mix())
+  estimates = mixed.flat_map(given => given.visits.filter_map(visit => given.estimate(visit)))
+  reasons = estimates.map(found => if found.verdict is :withheld(reason) { reason } else { "" })
+  expect Set.of(reasons).size == 5  // A share, and each of the four reasons for none.
+  expect mixed.size > 30
+}
+
+test "the random surveys with tracers have shares, and every reason for none" {
+  mixed = List.filled_by(200, seed => traced_survey(u32(seed))).filter(given => given.can_mix())
+  estimates = mixed.flat_map(given => given.visits.filter_map(visit => given.estimate(visit)))
+  reasons = estimates.map(found => if found.verdict is :withheld(reason) { reason } else { "" })
+  expect Set.of(reasons).size == 6
+}
+
+test "the random surveys with pins have the awkward cases in them" {
+  surveys = List.filled_by(300, seed => random_survey(u32(seed)).with_pins(u32(seed)))
+  mixed = surveys.filter(given => given.can_mix())
+  expect mixed.size > 75 and mixed.any(given => given.pins.size == 2)
+  expect mixed.any(given => estimate_rows(given) != estimate_rows(Survey { ..given, pins: [] }))
+
+  // For each pin, whether each complete sample from its day is flagged.
+  days = surveys.flat_map(given => given.pins.map(((site, day)) => {
+    visits = given.history(site).filter(visit => visit.date == day and visit.blank is none)
+    visits.map(visit => given.is_flagged(visit))
+  }))
+
+  expect days.has([]) and days.has([true]) and days.has([true, false]) and days.has([false, false])
+}
+
+// The diagram.
 
 test "each complete sample has three marks where the model puts them" (seed: u32) {
   given = either_survey(seed)
@@ -56,29 +108,6 @@ test "each complete sample has three marks where the model puts them" (seed: u32
 
   // The only other marks are the table's, the legend's and the key's two.
   expect svg.count("class='mark'") == 4 * plotted.size + min(given.sites().size, 12) + 2
-}
-
-test "the table lists every sample under its site, with its number and its flag" (seed: u32) {
-  given = random_survey(seed)
-  svg = figure_of(given, is_mixed: false)
-  rows = readback.rows(svg)
-  var next = 1
-  for site in given.sites() {
-    expect rows[next].cells == [site]
-    next += 1
-    for at, visit in given.history(site) {
-      expect rows[next].cells == given.cells(visit)
-      expect rows[next].marks.map(mark => (mark.number, mark.is_flagged))
-        == if visit.blank is none { [("{at + 1}", given.is_flagged(visit))] } else { [] }
-      next += 1
-    }
-  }
-
-  expect next == rows.size
-
-  // No row is hidden by the diagram or another row, or falls off the page.
-  heights = [950.0] + rows.map(row => row.y) + [readback.page_height(svg)]
-  for at in 1..heights.size { expect heights[at] - heights[at - 1] >= 24.0 }
 }
 
 test "a site has one symbol in the diagram, the legend and the table" (seed: u32) {
@@ -142,138 +171,6 @@ test "a link has an arrow to the later sample, unless the marks would hide it" (
 
     expect next == track.arrows.size
   }
-}
-
-// The first source that can't be used is the one that's complained of.
-fn expect_refusal(given: Survey) {
-  site = sources.first_where(site => not given.can_use(site)) else panic("it can't be mixed")
-  visits = given.history(site)
-  day = given.pinned_day(site)
-  if visits.is_empty() {
-    expect figure_of(given, is_mixed: true) fails :unknown_site(_)
-  } else if day is none {
-    expect figure_of(given, is_mixed: true) fails :no_balanced_sample(_)
-  } else if visits.any(visit => visit.date == day and visit.blank is none) {
-    expect figure_of(given, is_mixed: true) fails :only_flagged_on(_, _)
-  } else {
-    expect figure_of(given, is_mixed: true) fails :no_complete_sample_on(_, _)
-  }
-}
-
-test "each share is the model's, and its bar shows the same" (seed: u32) {
-  given = either_survey(seed)
-  if not given.can_mix() {
-    expect_refusal(given)
-    return
-  }
-
-  svg = svg_of(given)
-  rows = readback.rows(svg)
-  first_source = readback.plotted(svg).filter(sample => sample.tooltip.starts_with("Site 0,"))
-  expect rows[0].cells[4] == "Share of the water from Site 0"
-  var next = 1
-  for site in given.sites() {
-    expect rows[next].cells
-      == [if sources.find(site) is some(at) { "{site}{roles[at]}" } else { site }]
-    next += 1
-    for visit in given.history(site) {
-      row = rows[next]
-      next += 1
-      estimate = given.estimate(visit) else {
-        expect row.cells == given.cells(visit) and row.bar is none
-        continue
-      }
-
-      expect row.cells == given.cells(visit) + [row.cells[4]] + estimate.last_cells()
-      match estimate.verdict {
-        :withheld(reason) => expect row.cells[4] == "No share: {reason}" and row.bar is none
-        :share(share) => {
-          expect (number(row.cells[4]) - share).abs() < 0.0501  // It's shown to 0.1% or better.
-          expect row.bar is some(bar)
-            and (100.0 * bar.filled - share).abs() < 0.003
-            and bar.colour == first_source[0].marks[0].symbol.colour
-        }
-      }
-
-      // Each cell is under its heading, but for a share, which is at the far end of its bar.
-      var columns = copy rows[0].columns
-      if row.bar is not none { columns[4] = "705" }
-      if estimate.misfit is none { columns.remove(5) }
-      expect row.columns == columns
-    }
-  }
-
-  expect next == rows.size
-}
-
-fn table_of(given: Survey) -> List<List<Text>> {
-  readback.rows(svg_of(given)).map(row => row.cells)
-}
-
-test "the tracers are named between the diagram and the table, in the ion table's order" (
-  seed: u32,
-) {
-  given = either_survey(seed)
-  svg = svg_of(given)
-  if given.tracers.is_empty() or not given.can_mix() {
-    expect not svg.contains("fitted on")
-    return
-  }
-
-  lines = readback.caption(svg)
-  expect lines.map(line => line.1).join(" ")
-    == "Shares are fitted on {given.fitted().map(ion => given.ions[ion].name).join(", ")}"
-
-  heights = [950.0]
-    + lines.map(line => line.0)
-    + readback.rows(svg).map(row => row.y)
-    + [readback.page_height(svg)]
-  for at in 1..heights.size { expect heights[at] - heights[at - 1] >= 24.0 }
-}
-
-test "naming every ion as a tracer gives the same table as naming none" (seed: u32) {
-  given = random_survey(seed)
-  expect table_of(Survey { ..given, tracers: given.ions.reversed().map(ion => ion.name) })
-    == table_of(given)
-}
-
-test "an ion that isn't a tracer never changes a share" (seed: u32) {
-  given = traced_survey(seed)
-  var changed = copy given, rng = random.new(seed)
-  for edit visit in changed.visits {
-    for at, ion in given.ions {
-      if given.tracers.has(ion.name) { continue }
-      var other = visit
-      other.levels[at] = rng.below(2 * visit.levels[at] + 500)
-      if given.is_flagged(other) == given.is_flagged(visit) { visit = other }
-    }
-  }
-
-  // The first four cells are the date, the charges and the imbalance.
-  expect table_of(changed).map(cells => copy cells[min(4, cells.size)..])
-    == table_of(given).map(cells => copy cells[min(4, cells.size)..])
-}
-
-// The CSV's rows for the sites that aren't sources.
-fn estimate_rows(given: Survey) -> List<Line> {
-  csv_of(given, is_mixed: true).filter(line => line.source == "")
-}
-
-test "a pinned source's samples from other days never change an estimate" (seed: u32) {
-  given =
-    (if each(false, true) { traced_survey(seed) } else { random_survey(seed) }).with_pins(seed)
-  if not given.can_mix() { return }
-  var changed = copy given
-  for (site, day) in given.pins {
-    changed.visits.retain(visit => visit.site != site or visit.date == day)
-
-    // Now it has a twin of every sample from another day, which would be the nearest to it.
-    for visit in given.visits {
-      if visit.date != day { changed.visits.push(Visit { ..visit, site }) }
-    }
-  }
-
-  expect estimate_rows(changed) == estimate_rows(given)
 }
 
 test "a mixing line joins each pair of source samples that an estimate used" (seed: u32) {
@@ -368,44 +265,155 @@ test "each grid line crosses its panel, and each axis's arrow points up its scal
   }
 }
 
-test "the random surveys have the awkward cases in them" {
-  surveys = List.filled_by(100, seed => random_survey(u32(seed)))
-  histories = surveys.flat_map(given => given.sites().map(site => given.history(site)))
-  expect surveys.any(given => given.sites().size > 12)
-  expect surveys.any(given => given.ions.size > 10)
-  expect surveys.any(given => given.visits.any(visit => given.is_flagged(visit)))
-  expect histories.any(visits => visits.all(visit => visit.blank is not none))
-  expect histories.any(visits => visits.size > 2 and visits[1].blank is not none)
-  expect histories.any(visits => visits.size > 1 and visits[0].date == visits[1].date)
+// The table and its shares.
 
-  mixed = surveys.filter(given => given.can_mix())
-  estimates = mixed.flat_map(given => given.visits.filter_map(visit => given.estimate(visit)))
-  reasons = estimates.map(found => if found.verdict is :withheld(reason) { reason } else { "" })
-  expect Set.of(reasons).size == 5  // A share, and each of the four reasons for none.
-  expect mixed.size > 30
+test "the table lists every sample under its site, with its number and its flag" (seed: u32) {
+  given = random_survey(seed)
+  svg = figure_of(given, is_mixed: false)
+  rows = readback.rows(svg)
+  var next = 1
+  for site in given.sites() {
+    expect rows[next].cells == [site]
+    next += 1
+    for at, visit in given.history(site) {
+      expect rows[next].cells == given.cells(visit)
+      expect rows[next].marks.map(mark => (mark.number, mark.is_flagged))
+        == if visit.blank is none { [("{at + 1}", given.is_flagged(visit))] } else { [] }
+      next += 1
+    }
+  }
+
+  expect next == rows.size
+
+  // No row is hidden by the diagram or another row, or falls off the page.
+  heights = [950.0] + rows.map(row => row.y) + [readback.page_height(svg)]
+  for at in 1..heights.size { expect heights[at] - heights[at - 1] >= 24.0 }
 }
 
-test "the random surveys with tracers have shares, and every reason for none" {
-  mixed = List.filled_by(200, seed => traced_survey(u32(seed))).filter(given => given.can_mix())
-  estimates = mixed.flat_map(given => given.visits.filter_map(visit => given.estimate(visit)))
-  reasons = estimates.map(found => if found.verdict is :withheld(reason) { reason } else { "" })
-  expect Set.of(reasons).size == 6
+// The first source that can't be used is the one that's complained of.
+fn expect_refusal(given: Survey) {
+  site = sources.first_where(site => not given.can_use(site)) else panic("it can't be mixed")
+  visits = given.history(site)
+  day = given.pinned_day(site)
+  if visits.is_empty() {
+    expect figure_of(given, is_mixed: true) fails :unknown_site(_)
+  } else if day is none {
+    expect figure_of(given, is_mixed: true) fails :no_balanced_sample(_)
+  } else if visits.any(visit => visit.date == day and visit.blank is none) {
+    expect figure_of(given, is_mixed: true) fails :only_flagged_on(_, _)
+  } else {
+    expect figure_of(given, is_mixed: true) fails :no_complete_sample_on(_, _)
+  }
 }
 
-test "the random surveys with pins have the awkward cases in them" {
-  surveys = List.filled_by(300, seed => random_survey(u32(seed)).with_pins(u32(seed)))
-  mixed = surveys.filter(given => given.can_mix())
-  expect mixed.size > 75 and mixed.any(given => given.pins.size == 2)
-  expect mixed.any(given => estimate_rows(given) != estimate_rows(Survey { ..given, pins: [] }))
+test "each share is the model's, and its bar shows the same" (seed: u32) {
+  given = either_survey(seed)
+  if not given.can_mix() {
+    expect_refusal(given)
+    return
+  }
 
-  // For each pin, whether each complete sample from its day is flagged.
-  days = surveys.flat_map(given => given.pins.map(((site, day)) => {
-    visits = given.history(site).filter(visit => visit.date == day and visit.blank is none)
-    visits.map(visit => given.is_flagged(visit))
-  }))
+  svg = svg_of(given)
+  rows = readback.rows(svg)
+  first_source = readback.plotted(svg).filter(sample => sample.tooltip.starts_with("Site 0,"))
+  expect rows[0].cells[4] == "Share of the water from Site 0"
+  var next = 1
+  for site in given.sites() {
+    expect rows[next].cells
+      == [if sources.find(site) is some(at) { "{site}{roles[at]}" } else { site }]
+    next += 1
+    for visit in given.history(site) {
+      row = rows[next]
+      next += 1
+      estimate = given.estimate(visit) else {
+        expect row.cells == given.cells(visit) and row.bar is none
+        continue
+      }
 
-  expect days.has([]) and days.has([true]) and days.has([true, false]) and days.has([false, false])
+      expect row.cells == given.cells(visit) + [row.cells[4]] + estimate.last_cells()
+      match estimate.verdict {
+        :withheld(reason) => expect row.cells[4] == "No share: {reason}" and row.bar is none
+        :share(share) => {
+          expect (number(row.cells[4]) - share).abs() < 0.0501  // It's shown to 0.1% or better.
+          expect row.bar is some(bar)
+            and (100.0 * bar.filled - share).abs() < 0.003
+            and bar.colour == first_source[0].marks[0].symbol.colour
+        }
+      }
+
+      // Each cell is under its heading, but for a share, which is at the far end of its bar.
+      var columns = copy rows[0].columns
+      if row.bar is not none { columns[4] = "705" }
+      if estimate.misfit is none { columns.remove(5) }
+      expect row.columns == columns
+    }
+  }
+
+  expect next == rows.size
 }
+
+test "the tracers are named between the diagram and the table, in the ion table's order" (
+  seed: u32,
+) {
+  given = either_survey(seed)
+  svg = svg_of(given)
+  if given.tracers.is_empty() or not given.can_mix() {
+    expect not svg.contains("fitted on")
+    return
+  }
+
+  lines = readback.caption(svg)
+  expect lines.map(line => line.1).join(" ")
+    == "Shares are fitted on {given.fitted().map(ion => given.ions[ion].name).join(", ")}"
+
+  heights = [950.0]
+    + lines.map(line => line.0)
+    + readback.rows(svg).map(row => row.y)
+    + [readback.page_height(svg)]
+  for at in 1..heights.size { expect heights[at] - heights[at - 1] >= 24.0 }
+}
+
+test "naming every ion as a tracer gives the same table as naming none" (seed: u32) {
+  given = random_survey(seed)
+  expect table_of(Survey { ..given, tracers: given.ions.reversed().map(ion => ion.name) })
+    == table_of(given)
+}
+
+test "an ion that isn't a tracer never changes a share" (seed: u32) {
+  given = traced_survey(seed)
+  var changed = copy given, rng = random.new(seed)
+  for edit visit in changed.visits {
+    for at, ion in given.ions {
+      if given.tracers.has(ion.name) { continue }
+      var other = visit
+      other.levels[at] = rng.below(2 * visit.levels[at] + 500)
+      if given.is_flagged(other) == given.is_flagged(visit) { visit = other }
+    }
+  }
+
+  // The first four cells are the date, the charges and the imbalance.
+  expect table_of(changed).map(cells => copy cells[min(4, cells.size)..])
+    == table_of(given).map(cells => copy cells[min(4, cells.size)..])
+}
+
+test "a pinned source's samples from other days never change an estimate" (seed: u32) {
+  given =
+    (if each(false, true) { traced_survey(seed) } else { random_survey(seed) }).with_pins(seed)
+  if not given.can_mix() { return }
+  var changed = copy given
+  for (site, day) in given.pins {
+    changed.visits.retain(visit => visit.site != site or visit.date == day)
+
+    // Now it has a twin of every sample from another day, which would be the nearest to it.
+    for visit in given.visits {
+      if visit.date != day { changed.visits.push(Visit { ..visit, site }) }
+    }
+  }
+
+  expect estimate_rows(changed) == estimate_rows(given)
+}
+
+// The CSV.
 
 // What the figure's table should say of a row of the CSV.
 fn as_in_figure(line: Line) -> List<Text> {
