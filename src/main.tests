@@ -2,8 +2,8 @@
 import server/scenarios { CommandResult, check_all_or_nothing, run_command, write_file }
 import ./fixtures { between, header }
 import ./readback
-import ./command/inputs { unit_rows }
-import ./command/tool { piper, refusal, with_tool }
+import ./command/inputs { round_ions, unit_rows }
+import ./command/tool { piper, refusal, with_tool, write_inputs }
 
 test "the help names each option's values" with scenarios {
   with_tool(() => {
@@ -93,5 +93,14 @@ test "the CSV never replaces an input, and one that can't be saved is an error" 
       == refusal(2, "--out is one of the inputs")
     result = piper("--csv -o missing/out.csv")
     expect result.exit_code == 3 and result.stderr.starts_with("piper: couldn't write the CSV: ")
+  })
+}
+
+test "an input that --out names by another path is left as it was" with scenarios {
+  with_tool(() => {
+    samples = "{header}Weir,2026-01-10,115,24,28.75,183,258,22.1875\n"
+    write_inputs(round_ions, samples)
+    expect piper("--csv -o ./in.csv") == refusal(2, "--out is one of the inputs")
+    expect scenarios.read_file("in.csv") == samples
   })
 }

@@ -1,6 +1,6 @@
 // What the command says of the two files.
-import server/scenarios { run_command, write_file }
-import ../fixtures { header }
+import server/scenarios { CommandResult, run_command, write_file }
+import ../fixtures { csv_header, header }
 import ./inputs { round_csv_header, round_ions }
 import ./tool { piper, refusal, with_tool, write_inputs }
 
@@ -32,6 +32,38 @@ test "a column of values with no heading is pointed out" with scenarios {
   })
 }
 
+test "a spreadsheet's export is read, and an imbalance that's just at the tolerance passes"
+    with scenarios {
+  with_tool(() => {
+    write_inputs(
+      round_ions,
+      [
+        "\u{feff},,",
+        "site,date,Ca,Mg,Na,HCO3,SO4,Cl,Temperature",
+        "Weir,2026-01-10,205,0,0,594.75,0,0,7.1",
+        "Weir,2026-02-10,205.2,0,0,594.75,0,0,7.0",
+        ",,,",
+        "Weir,2026-03-10,195,0,0,625.25,0,0,",
+        "Seep,2026-01-10,0,<0.1,0,61,0,0,6.2",
+        "Seep,2026-02-10,20,0,0,<1,0,0,3.1",
+        "",
+      ].join("\r\n"),
+    )
+    listed = [
+      csv_header,
+      `Weir,1,2026-01-10,10.250,9.750,2.50,`,
+      `Weir,2,2026-02-10,10.260,9.750,2.55,Flagged: its charges disagree by more than 2.5%`,
+      `Weir,3,2026-03-10,9.750,10.250,-2.50,`,
+      `Seep,1,2026-01-10,,,,"Incomplete, so not plotted: no positive ions"`,
+      `Seep,2,2026-02-10,,,,"Incomplete, so not plotted: no negative ions"`,
+    ]
+    expect piper("--tolerance 2.5 --csv") == CommandResult {
+      stdout: listed.join("\n") + "\n",
+      stderr: "piper: left out these columns, which aren't in the ion table: temperature\n",
+    }
+  })
+}
+
 test "ditto marks stop the run, and don't swallow the rows between them" with scenarios {
   with_tool(() => {
     write_inputs(
@@ -48,6 +80,22 @@ test "ditto marks stop the run, and don't swallow the rows between them" with sc
 
     write_file("ions.csv", "ion,mass,charge,from\nCa,40,2,IUPAC\nMg,24,2,\"\nFe,56,2,\"\nNa,23,1,")
     expect piper("--csv") == refusal(1, "ions.csv, line 3: {stray_quote}")
+  })
+}
+
+test "ditto marks stop the run in a row that a wrapped cell has split" with scenarios {
+  with_tool(() => {
+    write_inputs(
+      round_ions,
+      "site,date,weather,Ca,Mg,Na,HCO3,SO4,Cl,remarks\n" + """
+        Adit,2026-01-10,"rain
+        then snow",280,60,46,0,960,35.5,"
+        Upstream,2026-01-10,dry,60,12,23,244,24,17.75,"
+        Weir,2026-01-10,dry,115,24,28.75,183,258,22.1875,
+
+        """,
+    )
+    expect piper("--csv") == refusal(1, "in.csv, line 2: {stray_quote}")
   })
 }
 

@@ -2,7 +2,7 @@
 import server/scenarios { CommandResult, write_file }
 import ../fixtures { header }
 import ../readback { row_texts }
-import ./inputs { iron_csv_header, iron_header, iron_ions, unit_rows }
+import ./inputs { iron_csv_header, iron_header, iron_ions, round_csv_header, round_ions, unit_rows }
 import ./tool { expect_csv, piper, refusal, with_tool, write_inputs }
 
 // The second sample from upstream was taken after road salting.
@@ -154,5 +154,44 @@ test "a pin never makes a flagged sample stand for its source" with scenarios {
     write_file("in.csv", "{header}{flagged}{unit_rows}\nAdit,2025-01-10,4.7,5.2,1.1,0.8,9.6,0.6")
     expect row_texts(piper(options).stdout)[8]
       == "1 | 2026-01-10 | 6.500 | 6.500 | 0.00% | 50.0% | 0.00% | 2025-01-10 and 2026-01-10"
+  })
+}
+
+test "a pin passes over a flagged sample to the day's next one" with scenarios {
+  with_tool(() => {
+    write_inputs(
+      round_ions,
+      header + """
+        Adit,2025-04-10,280,60,46,0,1200,35.5
+        Adit,2025-04-10,280,60,46,0,960,35.5
+        Adit,2026-01-10,140,30,23,0,480,17.75
+        Upstream,2026-01-10,60,12,23,244,24,17.75
+        Weir,2026-01-10,115,24,28.75,183,258,22.1875
+        """,
+    )
+    expect_csv("--mix Adit Upstream --pin Adit 2025-04-10", [
+      round_csv_header,
+      `Adit,1,2025-04-10,21.000,26.000,-10.64,Flagged: its charges disagree by more than 5%,first,,,,,,,,,,,`,
+      `Adit,2,2025-04-10,21.000,21.000,0.00,,first,,,,,,,,,,,`,
+      `Adit,3,2026-01-10,10.500,10.500,0.00,,first,,,,,,,,,,,`,
+      `Upstream,1,2026-01-10,5.000,5.000,0.00,,second,,,,,,,,,,,`,
+      `Weir,1,2026-01-10,9.000,9.000,0.00,,,25.0,0.00,,2025-04-10,2026-01-10,0.000,0.000,0.000,0.000,0.000,0.000`,
+    ])
+  })
+}
+
+test "a pin on a flagged sample doesn't fall back on another day" with scenarios {
+  with_tool(() => {
+    write_inputs(
+      round_ions,
+      header + """
+        Adit,2025-04-10,280,60,46,0,1200,35.5
+        Adit,2026-01-10,280,60,46,0,960,35.5
+        Upstream,2026-01-10,60,12,23,244,24,17.75
+        Weir,2026-01-10,115,24,28.75,183,258,22.1875
+        """,
+    )
+    expect piper("--mix Adit Upstream --pin Adit 2025-04-10 --csv")
+      == refusal(1, "--pin: every complete sample from 'Adit' on 2025-04-10 is flagged")
   })
 }

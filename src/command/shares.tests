@@ -53,6 +53,62 @@ test "--mix gives each other sample a share, or the reason that it has none" wit
   })
 }
 
+test "a source's nearest balanced sample stands for it, and the earlier of two that tie"
+    with scenarios {
+  with_tool(() => {
+    write_inputs(
+      round_ions,
+      header + """
+        Adit,2026-01-21,140,30,23,0,480,17.75
+        Adit,2026-01-11,280,60,46,0,1200,35.5
+        Adit,2026-01-01,280,60,46,0,960,35.5
+        Upstream,2026-01-10,60,12,23,244,24,17.75
+        Weir,2026-01-11,115,24,28.75,183,258,22.1875
+        Weir,2026-01-12,100,21,23,122,252,17.75
+        """,
+    )
+    expect_csv("--mix Adit Upstream", [
+      round_csv_header,
+      `Adit,1,2026-01-01,21.000,21.000,0.00,,first,,,,,,,,,,,`,
+      `Adit,2,2026-01-11,21.000,26.000,-10.64,Flagged: its charges disagree by more than 5%,first,,,,,,,,,,,`,
+      `Adit,3,2026-01-21,10.500,10.500,0.00,,first,,,,,,,,,,,`,
+      `Upstream,1,2026-01-10,5.000,5.000,0.00,,second,,,,,,,,,,,`,
+      `Weir,1,2026-01-11,9.000,9.000,0.00,,,25.0,0.00,,2026-01-01,2026-01-10,0.000,0.000,0.000,0.000,0.000,0.000`,
+      `Weir,2,2026-01-12,7.750,7.750,0.00,,,50.0,0.00,,2026-01-21,2026-01-10,0.000,0.000,0.000,0.000,0.000,0.000`,
+    ])
+  })
+}
+
+test "a share near either end keeps its digits, and a misfit that's just at the limit passes"
+    with scenarios {
+  with_tool(() => {
+    write_inputs(
+      round_ions,
+      header + """
+        Adit,2026-01-10,400,0,0,0,960,0
+        Upstream,2026-01-10,200,0,0,0,480,0
+        Weir,2026-01-01,200,0,0,0,480,0
+        Weir,2026-01-02,200.104,0,0,0,480.2496,0
+        Weir,2026-01-03,399.9998,0,0,0,959.99952,0
+        Weir,2026-01-04,400,0,0,0,960,0
+        Weir,2026-01-05,270,0,34.5,0,648,53.25
+        Weir,2026-01-06,270,0,34.73,0,648,53.605
+        """,
+    )
+    expect_csv("--mix Adit Upstream", [
+      round_csv_header,
+      `Adit,1,2026-01-10,20.000,20.000,0.00,,first,,,,,,,,,,,`,
+      `Upstream,1,2026-01-10,10.000,10.000,0.00,,second,,,,,,,,,,,`,
+      `Weir,1,2026-01-01,10.000,10.000,0.00,,,0.0,0.00,,2026-01-10,2026-01-10,0.000,0.000,0.000,0.000,0.000,0.000`,
+      `Weir,2,2026-01-02,10.005,10.005,0.00,,,0.052,0.00,,2026-01-10,2026-01-10,0.000,0.000,0.000,0.000,0.000,0.000`,
+      `Weir,3,2026-01-03,20.000,20.000,0.00,,,99.9999,0.00,,2026-01-10,2026-01-10,0.000,0.000,0.000,0.000,0.000,0.000`,
+      `Weir,4,2026-01-04,20.000,20.000,0.00,,,100.0,0.00,,2026-01-10,2026-01-10,0.000,0.000,0.000,0.000,0.000,0.000`,
+      `Weir,5,2026-01-05,15.000,15.000,0.00,,,35.0,10.00,Na,2026-01-10,2026-01-10,0.000,0.000,34.500,0.000,0.000,53.250`,
+      `Weir,6,2026-01-06,15.010,15.010,0.00,No share: the fit is poor,,,10.06,Na,2026-01-10,2026-01-10,,,,,,`,
+    ])
+  })
+}
+
 test "sources that are 8% apart give a share only if the misfit limit is below 8%" with scenarios {
   with_tool(() => {
     write_inputs(

@@ -120,3 +120,24 @@ test "dilute tracers give true misfits, worst ions and reasons" with scenarios {
     ])
   })
 }
+
+test "tracers are fitted down to 1e-15 meq/L, and are too dilute below that" with scenarios {
+  with_tool(() => {
+    write_inputs(
+      "{round_ions}\nCs,125,1\nTl,200,1",
+      trace_header + """
+        Adit,2026-01-10,280,60,46,0,960,35.5,5e-13,8e-13
+        Upstream,2026-01-10,60,12,23,244,24,17.75,0,0
+        Weir,2026-01-10,115,24,28.75,183,258,22.1875,1.25e-13,2e-13
+        Weir,2026-02-10,115,24,28.75,183,258,22.1875,5e-14,8e-14
+        """,
+    )
+    expect_csv("--mix Adit Upstream --tracer Cs --tracer Tl", [
+      trace_csv_header,
+      `Adit,1,2026-01-10,21.000,21.000,0.00,,first,,,,,,,,,,,,,`,
+      `Upstream,1,2026-01-10,5.000,5.000,0.00,,second,,,,,,,,,,,,,`,
+      `Weir,1,2026-01-10,9.000,9.000,0.00,,,25.0,0.00,,2026-01-10,2026-01-10,0.000,0.000,0.000,0.000,0.000,0.000,0.000,0.000`,
+      `Weir,2,2026-02-10,9.000,9.000,0.00,No share: the tracers are too dilute,,,,,2026-01-10,2026-01-10,,,,,,,,`,
+    ])
+  })
+}
