@@ -5,8 +5,9 @@ import system
 import ./export
 import ./figure { Figure }
 import ./ions
-import ./mixing { BadSource, Mixing, Pin }
+import ./mixing { Mixing }
 import ./sheet { Mistake }
+import ./source { BadSource, Pin }
 import ./spelling { name_key }
 import ./survey
 import ./tracers
