@@ -3,6 +3,7 @@ import random
 import ./fixtures { Choices, csv_from, csv_header, mixing_header, svg_from }
 import ./model { Survey, Visit, either_survey, random_survey, sources, traced_survey }
 import ./readback { Line, Spot, Symbol, are_at, csv_lines, number }
+import ./source { Pin }
 import ./water { Hundredths, Percent }
 
 const roles: [Str; 2] = [" (first source)", " (second source)"]
@@ -15,7 +16,7 @@ fn choices_of(given: Survey, is_mixed: Bool) -> Choices {
     mix: if is_mixed { (sources[0], sources[1]) } else { none },
     max_misfit: percent(given.max_misfit),
     tracers: given.tracers,
-    pins: given.pins,
+    pins: given.pins.map(((site, day)) => Pin { site, day }),
   }
 }
 

@@ -1,9 +1,9 @@
 // Inputs that the tests of several modules share.
-import time { Date }
 import ./export
 import ./figure { Figure }
 import ./ions { Corner }
 import ./mixing { Mixing }
+import ./source { Pin }
 import ./survey { Survey }
 import ./tracers
 import ./water { FineCharge, Percent, Solute, Water }
@@ -44,7 +44,7 @@ pub data Choices {
   mix: (Text, Text)? = none,
   max_misfit: Percent = 10,
   tracers: List<Text> = [],
-  pins: List<(Text, Date)> = [],
+  pins: List<Pin> = [],
 }
 
 // Parses both files, and sets up any mixing.

@@ -2,6 +2,7 @@
 import cli
 import io
 import system
+import time { Date }
 import ./export
 import ./figure { Figure }
 import ./ions
@@ -22,7 +23,8 @@ data Options {
   title: Text = "Piper diagram",  // the figure's heading
   tolerance: Percent = 5,  // flag a sample whose charges differ by more than this % of their sum
   mix: (Text, Text)?,  // estimate each other sample's share from the first of these two sites
-  pins: List<Pin>,  // always take this source from this day's sample, instead of the nearest
+  // always take this source from this day's sample, instead of the nearest
+  pins: List<(Text, Date)>,
   max_misfit: Percent = 10,  // report a share only if the blend is within this % of the sample
   tracers: List<Text>,  // fit shares on just these ions, which mustn't react: give it once for each
 }
@@ -30,8 +32,9 @@ data Options {
     count_different(tracers) != 1,
     "--tracer needs at least two different ions, since one can't test a fit",
     pins.is_empty() or mix is not none, "--pin needs --mix",
-    pins.all(pin => is_source(pin.0, mix)), "--pin needs one of the two sites after --mix",
-    count_different(pins.map(pin => pin.0)) == pins.size, "--pin was given twice for one source"
+    pins.all(((site, _)) => is_source(site, mix)), "--pin needs one of the two sites after --mix",
+    count_different(pins.map(((site, _)) => site)) == pins.size,
+    "--pin was given twice for one source"
 
 fn count_different(names: [Text]) -> Int { Set.of(names.map(name => name_key(name))).size }
 
@@ -118,9 +121,8 @@ fn run(options: Options) {
       fail Failure { trouble: :bad_data, message: "--tracer: no ion is named '{e.name}'" }
     }
 
-    mix = Mixing(
-      found.sites, names, options.tolerance, options.max_misfit, fitted, options.pins,
-    ) catch e {
+    pins = options.pins.map(((site, day)) => Pin { site, day })
+    mix = Mixing(found.sites, names, options.tolerance, options.max_misfit, fitted, pins) catch e {
       fail bad_source(e)
     }
   }

@@ -5,7 +5,7 @@ import time { Date }
 import ./blend { Fit, is_close_blend }
 import ./source {
   BadSource, Pin, Reading, Source, can_be_source, find_source, is_usable, pinned_day, reading_of,
-  site_named, source_reading,
+  site_named,
 }
 import ./survey { Sample, Site }
 import ./tracers { Tracers }
@@ -106,7 +106,7 @@ pub fn Mixing.estimate(self, sample: Sample) -> Estimate? {
       )
   }
 
-  reading = try reading_of(sample, @tolerance)
+  reading = try reading_of(sample, day: none, tolerance: @tolerance)
   first = @first.nearest(sample.date)
   second = @second.nearest(sample.date)
   fit = blend.fit(

@@ -90,7 +90,7 @@ test "a pinned source's reading is the day's first balanced one" (
 
   sites = survey_of("{rows}Adit,2026-01-0{pinned},,1,1,1,1,1\n").sites
   names: (Text, Text) = ("adit", "Spring")
-  pins: List<Pin> = [("ADIT", Date { year: 2026, month: 1, day: pinned })]
+  pins = [Pin { site: "ADIT", day: Date { year: 2026, month: 1, day: pinned } }]
   if visits.find((pinned, true)) is some(at) {
     found = Mixing(sites, names, 5, 10, pins: pins).estimate(sites[0].samples[0])
     expect found?.first.water.positive == (at + 1) * 1_000_000

@@ -11,10 +11,10 @@ spec fn is_first_on(reading: Reading, site: Site, day: Date, tolerance: Percent)
 
 proof fn first_usable_is_read_first(samples: [Sample], day: Date?, tolerance: Percent) {
   claim if samples.find_where(sample => is_usable(sample, day, tolerance)) is some(at) {
-    samples.filter_map(sample => source_reading(sample, day, tolerance)).first()
-      == source_reading(samples[at], day, tolerance)
+    samples.filter_map(sample => reading_of(sample, day, tolerance)).first()
+      == reading_of(samples[at], day, tolerance)
   } else {
-    samples.filter_map(sample => source_reading(sample, day, tolerance)).is_empty()
+    samples.filter_map(sample => reading_of(sample, day, tolerance)).is_empty()
   }
 
   if not samples.is_empty() {
@@ -83,8 +83,8 @@ spec fn samples_on(samples: [Sample], day: Date?) -> List<Sample> {
 
 proof fn only_the_day_is_read(samples: [Sample], day: Date?, tolerance: Percent) {
   claim identical(
-    samples.filter_map(sample => source_reading(sample, day, tolerance)),
-    samples_on(samples, day).filter_map(sample => source_reading(sample, day, tolerance)),
+    samples.filter_map(sample => reading_of(sample, day, tolerance)),
+    samples_on(samples, day).filter_map(sample => reading_of(sample, day, tolerance)),
   )
 }
 

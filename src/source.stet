@@ -7,55 +7,38 @@ import ./water { Percent, Water }
 // A sample that's complete and balanced.
 pub data Reading { date: Date, water: Water }
 
-pub fn reading_of(sample: Sample, tolerance: Percent) -> Reading? {
-  claim (result is not none)
-    == (sample.analysis is :complete(water) and water.is_balanced(tolerance))
-  claim if result is some(reading) {
-    reading.date == sample.date and sample.analysis is :complete(water) and reading.water == water
-  }
-
-  :complete(water) = sample.analysis else return none
-  if water.is_balanced(tolerance) { Reading { date: sample.date, water } } else { none }
-}
-
-// A source's name, and the one day that it's to be taken from.
-pub type Pin = (Text, Date)
-
-pub fn pinned_day(pins: [Pin], name: Str) -> Date? {
-  claim (result is not none) == any pin in pins { name_key(pin.0) == name_key(name) }
-  claim if result is some(day) {
-    any pin in pins { name_key(pin.0) == name_key(name) and pin.1 == day }
-  }
-
-  pins.first_where(pin => name_key(pin.0) == name_key(name))?.1
-}
-
-// The sample may stand for a source that's pinned to this day, or to none.
+// The sample is complete and balanced, and if there's a day, it's from that one.
 pub spec fn is_usable(sample: Sample, day: Date?, tolerance: Percent) -> Bool {
   (day is none or day == sample.date)
     and sample.analysis is :complete(water)
     and water.is_balanced(tolerance)
 }
 
-pub fn source_reading(sample: Sample, day: Date?, tolerance: Percent) -> Reading? {
+// With no day, a sample of any date will do.
+pub fn reading_of(sample: Sample, day: Date?, tolerance: Percent) -> Reading? {
   claim (result is not none) == is_usable(sample, day, tolerance)
   claim if result is some(reading) {
     reading.date == sample.date and sample.analysis is :complete(water) and reading.water == water
   }
 
-  if day is none or day == sample.date { reading_of(sample, tolerance) } else { none }
+  if day is not none and day != sample.date { return none }
+  :complete(water) = sample.analysis else return none
+  if water.is_balanced(tolerance) { Reading { date: sample.date, water } } else { none }
 }
 
-fn readings_of(site: Site, day: Date?, tolerance: Percent) -> List<Reading> {
-  claim result == site.samples.filter_map(sample => source_reading(sample, day, tolerance))
-  claim every later in 0..result.size {
-    every earlier in 0..later { result[earlier].date <= result[later].date }
+// The one day that a source is to be taken from.
+pub data Pin { site: Text, day: Date }
+
+pub fn pinned_day(pins: [Pin], name: Str) -> Date? {
+  claim (result is not none) == any pin in pins { name_key(pin.site) == name_key(name) }
+  claim if result is some(day) {
+    any pin in pins { name_key(pin.site) == name_key(name) and pin.day == day }
   }
 
-  site.samples.filter_map(sample => source_reading(sample, day, tolerance))
+  pins.first_where(pin => name_key(pin.site) == name_key(name))?.day
 }
 
-// One end of the mixture.
+// One end of the mixture. Its readings are in date order.
 pub type Source {
   pub readonly name: Text,
   pub readonly site: Size,
@@ -103,8 +86,7 @@ pub spec fn Source.stands_for(
 ) -> Bool {
   site_named(sites, name) == @site
     and @name == sites[@site].name
-    and @readings
-      == sites[@site].samples.filter_map(sample => source_reading(sample, day, tolerance))
+    and @readings == sites[@site].samples.filter_map(sample => reading_of(sample, day, tolerance))
 }
 
 pub fn find_source(sites: [Site], name: Str, day: Date?, tolerance: Percent) -> Source {
@@ -116,7 +98,7 @@ pub fn find_source(sites: [Site], name: Str, day: Date?, tolerance: Percent) -> 
 
   site = sites.find_where(site => name_key(site.name) == name_key(name))
     else fail BadSource.unknown_site(name)
-  readings = readings_of(sites[site], day, tolerance)
+  readings = sites[site].samples.filter_map(sample => reading_of(sample, day, tolerance))
   if readings.is_empty() { fail why_unusable(sites[site], day) }
   Source { name: sites[site].name, site, readings }
 }

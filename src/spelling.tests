@@ -6,6 +6,7 @@ import ./ions
 import ./mixing { Mixing }
 import ./model { random_survey, sources }
 import ./sheet { Mistake }
+import ./source { Pin }
 import ./survey
 import ./tracers
 
@@ -153,7 +154,8 @@ test "however it's typed, a name is its own site and no other, and is shown as f
   mix = Mixing(sites, names, 5, 10)
   expect (mix.first.site, mix.second.site) == (0, at)
 
-  pin = (retyped(edit rng, different_names[at]), time.Date { year: 2000, month: 1, day: 1 })
+  day = time.Date { year: 2000, month: 1, day: 1 }
+  pin = Pin { site: retyped(edit rng, different_names[at]), day }
   expect Mixing(sites, names, 5, 10, pins: [pin]) fails :no_complete_sample_on(_, _)
 }
 
