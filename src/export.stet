@@ -3,7 +3,7 @@ import ./ions { Ion }
 import ./mixing { Estimate, Mixing }
 import ./survey { Sample, Site }
 import ./water { Percent }
-import ./wording { milliequivalents, role_of }
+import ./wording { milliequivalents, role_cell }
 
 const sample_headings: List<Text> = [
   "site", "number", "date", "positive_meq_l", "negative_meq_l", "imbalance_pct", "note",
@@ -17,19 +17,12 @@ pub fn table_csv(ions: [Ion], sites: [Site], tolerance: Percent, mix: Mixing?) -
   // A sample that's listed as flagged is also one that the estimates leave out.
   proved require if mix is some(sources) { sources.tolerance == tolerance }
 
-  // Each sample gets one row, with its site and number, and its estimate unless it's a source's.
+  // Each sample gets one row, with its site and number, and its estimate if it has one.
   claim before sample_cells(name, number, sample, limit, estimate) {
     limit == tolerance and any index in 0..sites.size {
       name == sites[index].name
         and sites[index].samples.get(number - 1) == sample
-        and estimate
-          == if mix is some(sources)
-              and index != sources.first.site
-              and index != sources.second.site {
-                sources.estimate(sample)
-              } else {
-                none
-              }
+        and estimate == mix?.estimate(index, sample)
     }
   }
 
@@ -68,15 +61,10 @@ pub fn table_csv(ions: [Ion], sites: [Site], tolerance: Percent, mix: Mixing?) -
 
       invariant every j in 0..at { has_row(site.name, j + 1, site.samples[j]) }
 
-      estimate = if mix is some(sources) and not sources.is_source(index) {
-        sources.estimate(sample)
-      } else {
-        none
-      }
-
+      estimate = mix?.estimate(index, sample)
       var cells = sample_cells(site.name, at + 1, sample, tolerance, estimate)
       if mix is some(sources) {
-        cells.push(role_of(index, mix).cell)
+        cells.push(role_cell(sources.role_of(index)))
         if estimate is some(found) { cells += estimate_cells(found, sources, ions) }
       }
 

@@ -2,13 +2,13 @@
 import markup
 import ./blend { Misfit }
 import ./canvas { Pixel, Place, margin, width }
-import ./mixing { Estimate, Mixing }
+import ./mixing { Estimate, Mixing, Role }
 import ./piper
 import ./spelling { name_key }
 import ./survey { Sample, Site }
 import ./symbols
 import ./water { Percent, Share, Water, whole }
-import ./wording { Role, milliequivalents, role_of }
+import ./wording { milliequivalents, role_label }
 
 const row_height = 28
 
@@ -30,7 +30,7 @@ const name_place = Place(:heading, width - 2 * name_x, columns: 100)
 const warning_place = Place(:body, width - margin - note_x, columns: 90)
 
 // Both sources have the same room, so that they're cut alike if they begin alike.
-const source_place = name_place.beside(Role.second_source.label)
+const source_place = name_place.beside(role_label(:second_source))
 
 // These two share the space from a note's start to a misfit's end with the widest text beside them.
 const heading_place = Place(:body, misfit_x - note_x, columns: 18).beside("{share_heading}  Misfit")
@@ -68,7 +68,7 @@ pub fn draw(sites: [Site], tolerance: Percent, mix: Mixing?, top: Int) -> (Html,
   claim before draw_estimate(estimate, _) {
     mix is some(sources)
       and last draw_row(sample, site, _, _) returned _
-      and sources.estimate(sample) == estimate
+      and sources.estimate(site, sample) == estimate
       and sample.analysis is :complete(measured)
       and measured.is_balanced(tolerance)
       and site != sources.first.site
@@ -77,17 +77,14 @@ pub fn draw(sites: [Site], tolerance: Percent, mix: Mixing?, top: Int) -> (Html,
 
   // And every other sample's row is followed by its estimate.
   claim after draw_row(sample, site, _, _) returned _ {
-    if mix is some(sources)
-        and site != sources.first.site
-        and site != sources.second.site
-        and sources.estimate(sample) is some(estimate) {
+    if mix is some(sources) and sources.estimate(site, sample) is some(estimate) {
       any draw_estimate(drawn, _) returned _ { drawn == estimate }
     }
   }
 
   var rows: List<Html> = [draw_headings(mix)]
   for index, site in sites {
-    rows.push(draw_site_name(site.name, role_of(index, mix), mix))
+    rows.push(draw_site_name(site.name, mix?.role_of(index) else :not_source, mix))
     for at, sample in site.samples {
       invariant every i, done in sites[..index] {
         every j in 0..done.samples.size { has_been_listed(i, j + 1) }
@@ -96,9 +93,7 @@ pub fn draw(sites: [Site], tolerance: Percent, mix: Mixing?, top: Int) -> (Html,
       invariant every j in 0..at { has_been_listed(index, j + 1) }
 
       var row = draw_row(sample, index, at + 1, tolerance)
-      if mix is some(sources)
-          and not sources.is_source(index)
-          and sources.estimate(sample) is some(estimate) {
+      if mix is some(sources) and sources.estimate(index, sample) is some(estimate) {
         row.add(draw_estimate(estimate, symbols.colour(sources.first.site)))
       }
 
@@ -157,11 +152,11 @@ fn draw_site_name(name: Str, role: Role, mix: Mixing?) -> Html {
   band: Html = "<rect class='band' x='{margin}' y='-12' width='{width - 2 * margin}' height='24'/>"
   if role is not :not_source and mix is some(sources) and are_alike_if_cut(sources) {
     // In print, only the whole name says which source this is, so it's fitted to the band.
-    return "{band}<text class='heading' x='{name_x}' y='5' textLength='{width - 2 * name_x}' lengthAdjust='spacingAndGlyphs'>{name}{role.label}</text>"
+    return "{band}<text class='heading' x='{name_x}' y='5' textLength='{width - 2 * name_x}' lengthAdjust='spacingAndGlyphs'>{name}{role_label(role)}</text>"
   }
 
   place = if role is :not_source { name_place } else { source_place }
-  "{band}<text class='heading' x='{name_x}' y='5'>{place.fitted(name)}{role.label}</text>"
+  "{band}<text class='heading' x='{name_x}' y='5'>{place.fitted(name)}{role_label(role)}</text>"
 }
 
 fn draw_row(sample: Sample, site: Size, number: Int, tolerance: Percent) -> Html {

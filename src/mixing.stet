@@ -1,4 +1,4 @@
-// Estimates a sample as a mixture of two sources, and keeps the flagged samples out.
+// Decides which samples get a mixing estimate, and makes it from the two sources.
 part tracer_lemmas, pin_lemmas
 
 import time { Date }
@@ -51,7 +51,13 @@ pub fn Mixing.new(
   Mixing { first, second, tolerance, max_misfit, tracers }
 }
 
-pub fn Mixing.is_source(self, site: Size) -> Bool { site == @first.site or site == @second.site }
+// A site's part in the mixing.
+pub type Role = first_source | second_source | not_source
+
+pub fn Mixing.role_of(self, site: Size) -> Role {
+  if site == @first.site { return :first_source }
+  if site == @second.site { :second_source } else { :not_source }
+}
 
 // A sample's fit, and the readings that stood for the two sources in it.
 pub data Estimate { fit: Fit, sample: Water, first: Reading, second: Reading }
@@ -76,9 +82,13 @@ pub fn Estimate.changes(self) -> List<F64>? {
   })
 }
 
-pub fn Mixing.estimate(self, sample: Sample) -> Estimate? {
+// A sample gets no estimate if it's flagged or incomplete, or if its site is one of the sources.
+pub fn Mixing.estimate(self, site: Size, sample: Sample) -> Estimate? {
   claim (result is not none)
-    == (sample.analysis is :complete(water) and water.is_balanced(@tolerance))
+    == (site != @first.site
+      and site != @second.site
+      and sample.analysis is :complete(water)
+      and water.is_balanced(@tolerance))
   claim if result is some(found) {
     found.first.water.is_balanced(@tolerance) and found.second.water.is_balanced(@tolerance)
   }
@@ -106,6 +116,7 @@ pub fn Mixing.estimate(self, sample: Sample) -> Estimate? {
       )
   }
 
+  if @role_of(site) is not :not_source { return none }
   reading = try reading_of(sample, day: none, tolerance: @tolerance)
   first = @first.nearest(sample.date)
   second = @second.nearest(sample.date)

@@ -6,7 +6,7 @@ const spring = "Spring,2026-01-01,1,0,0,1,0,0\n"
 // Estimates the first sample of the file's first site.
 fn estimate_of(rows: Str) -> Estimate? {
   sites = survey_of(rows).sites
-  Mixing(sites, ("adit", "Spring"), 5, 10).estimate(sites[0].samples[0])
+  Mixing(sites, ("adit", "Spring"), 5, 10).estimate(0, sites[0].samples[0])
 }
 
 test "a seep that has weakened is compared as it was at the time" {
@@ -20,14 +20,19 @@ test "ions that have reacted spoil the fit, unless they're left out of it" {
     survey_of("Weir,2026-01-01,0.75,1.75,0,0,2.5,0\nAdit,2026-01-01,0,10,0,0,10,0\n{spring}").sites
   unreactive = tracers.find(ions.parse(unit_ions), ["Ca", "SO4"])
   weir = sites[0].samples[0]
-  expect Mixing(sites, ("Adit", "Spring"), 5, 10).estimate(weir)?.fit is some(:poor(_, _))
-  expect Mixing(sites, ("Adit", "Spring"), 5, 10, unreactive).estimate(weir)?.fit
+  expect Mixing(sites, ("Adit", "Spring"), 5, 10).estimate(0, weir)?.fit is some(:poor(_, _))
+  expect Mixing(sites, ("Adit", "Spring"), 5, 10, unreactive).estimate(0, weir)?.fit
     == :close(250_000, 0)
 }
 
 test "a flagged or incomplete sample gets no estimate" {
   weir = each("0.5,5,0,0.5,6,0", "0.5,5,,0.5,5,0")
   expect estimate_of("Weir,2026-01-01,{weir}\nAdit,2026-01-01,0,10,0,0,10,0\n{spring}") is none
+}
+
+test "a source's own sample gets no estimate" {
+  adit = "Adit,2026-01-01,0,10,0,0,10,0\n"
+  expect estimate_of(each(adit + spring, spring + adit)) is none
 }
 
 test "a flagged sample doesn't stand for its source, even on the same day" {
@@ -92,7 +97,7 @@ test "a pinned source's reading is the day's first balanced one" (
   names: (Text, Text) = ("adit", "Spring")
   pins = [Pin { site: "ADIT", day: Date { year: 2026, month: 1, day: pinned } }]
   if visits.find((pinned, true)) is some(at) {
-    found = Mixing(sites, names, 5, 10, pins: pins).estimate(sites[0].samples[0])
+    found = Mixing(sites, names, 5, 10, pins: pins).estimate(0, sites[0].samples[0])
     expect found?.first.water.positive == (at + 1) * 1_000_000
   } else if visits.has((pinned, false)) {
     expect Mixing(sites, names, 5, 10, pins: pins) fails :only_flagged_on("Adit", _)

@@ -47,10 +47,11 @@ pub proof fn pins_are_followed(
   max_misfit: Percent,
   tracers: Tracers,
   pins: [Pin],
+  site: Size,
   sample: Sample,
 ) {
   claim if Mixing(sites, names, tolerance, max_misfit, tracers, pins) returns mix
-      and mix.estimate(sample) is some(found) {
+      and mix.estimate(site, sample) is some(found) {
     (if pinned_day(pins, names.0) is some(day) {
       is_first_on(found.first, sites[mix.first.site], day, tolerance)
     })
@@ -106,20 +107,22 @@ proof fn same_readings(
   only_the_day_is_read(b[other.site].samples, day, tolerance)
 }
 
-proof fn readings_decide(a: Mixing, b: Mixing, sample: Sample) {
+proof fn readings_decide(a: Mixing, b: Mixing, site_a: Size, site_b: Size, sample: Sample) {
   require a.tolerance == b.tolerance and a.max_misfit == b.max_misfit and a.tracers == b.tracers
   require a.first.readings == b.first.readings and a.second.readings == b.second.readings
 
-  claim a.estimate(sample)?.fit == b.estimate(sample)?.fit
+  claim if a.role_of(site_a) == b.role_of(site_b) {
+    a.estimate(site_a, sample)?.fit == b.estimate(site_b, sample)?.fit
+  }
 
   prove sources_agree_on(a.tracers, a.first, b.first)
   prove sources_agree_on(a.tracers, a.second, b.second)
 
-  only_tracers_count(a, b, sample, sample)
+  only_tracers_count(a, b, site_a, site_b, sample, sample)
 }
 
 // Adding, removing or changing a pinned source's samples from other days never changes a share, a
-// misfit or the reason for having none.
+// misfit or the reason for having none. The sample's site may have another place in each survey.
 pub proof fn other_days_never_count(
   a: [Site],
   b: [Site],
@@ -128,20 +131,23 @@ pub proof fn other_days_never_count(
   max_misfit: Percent,
   tracers: Tracers,
   pins: [Pin],
+  site_a: Size,
+  site_b: Size,
   sample: Sample,
 ) {
   require differ_only_on_other_days(a, b, names.0, pinned_day(pins, names.0))
   require differ_only_on_other_days(a, b, names.1, pinned_day(pins, names.1))
 
   claim if Mixing(a, names, tolerance, max_misfit, tracers, pins) returns one
-      and Mixing(b, names, tolerance, max_misfit, tracers, pins) returns other {
-    one.estimate(sample)?.fit == other.estimate(sample)?.fit
+      and Mixing(b, names, tolerance, max_misfit, tracers, pins) returns other
+      and one.role_of(site_a) == other.role_of(site_b) {
+    one.estimate(site_a, sample)?.fit == other.estimate(site_b, sample)?.fit
   }
 
   if Mixing(a, names, tolerance, max_misfit, tracers, pins) returns one
       and Mixing(b, names, tolerance, max_misfit, tracers, pins) returns other {
     same_readings(one.first, other.first, a, b, names.0, pinned_day(pins, names.0), tolerance)
     same_readings(one.second, other.second, a, b, names.1, pinned_day(pins, names.1), tolerance)
-    readings_decide(one, other, sample)
+    readings_decide(one, other, site_a, site_b, sample)
   }
 }

@@ -93,9 +93,8 @@ pub fn draw_tracks(sites: [Site]) -> Html {
 pub fn draw_mixing_lines(sites: [Site], mix: Mixing) -> Html {
   var drawn = Set<(Date, Date)>(), route = ""
   for index, site in sites {
-    if mix.is_source(index) { continue }
     for sample in site.samples {
-      estimate = mix.estimate(sample) else continue
+      estimate = mix.estimate(index, sample) else continue
       if not drawn.add((estimate.first.date, estimate.second.date)) { continue }
       from = piper.points(estimate.first.water)
       to = piper.points(estimate.second.water)

@@ -55,9 +55,12 @@ test "the white space in names changes no sample's site, and no share" (seed: u3
   mix = Mixing(found.sites, names, 100, 25)
   plain_mix = Mixing(plain.sites, (sources[0], sources[1]), 100, 25)
   expect (mix.first.site, mix.second.site) == (plain_mix.first.site, plain_mix.second.site)
+
+  // Each sample is estimated as if it were a further site's, so that the sources' are compared too.
+  further = found.sites.size
   for at, site in found.sites {
-    expect site.samples.map(sample => mix.estimate(sample))
-      == plain.sites[at].samples.map(sample => plain_mix.estimate(sample))
+    expect site.samples.map(sample => mix.estimate(further, sample))
+      == plain.sites[at].samples.map(sample => plain_mix.estimate(further, sample))
   }
 }
 

@@ -31,13 +31,20 @@ proof fn nearest_agree(tracers: Tracers, a: Source, b: Source, date: Date) {
 }
 
 // An ion that isn't a tracer never changes a share, a misfit or the reason for having none.
-pub proof fn only_tracers_count(a: Mixing, b: Mixing, in_a: Sample, in_b: Sample) {
+pub proof fn only_tracers_count(
+  a: Mixing,
+  b: Mixing,
+  site_a: Size,
+  site_b: Size,
+  in_a: Sample,
+  in_b: Sample,
+) {
   require a.tracers == b.tracers and a.max_misfit == b.max_misfit and in_a.date == in_b.date
   require sources_agree_on(a.tracers, a.first, b.first)
     and sources_agree_on(a.tracers, a.second, b.second)
 
-  claim if a.estimate(in_a) is some(one)
-      and b.estimate(in_b) is some(other)
+  claim if a.estimate(site_a, in_a) is some(one)
+      and b.estimate(site_b, in_b) is some(other)
       and agree_on(a.tracers, one.sample, other.sample) {
     one.fit == other.fit
   }

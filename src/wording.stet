@@ -1,20 +1,21 @@
 // The words and numbers that the table gives for a sample, apart from how they're laid out.
 import ./blend { Fit, Misfit }
-import ./mixing { Mixing }
+import ./mixing { Role }
 import ./survey { Sample }
 import ./water { Charge, Percent, Share, percent_text, whole }
 
-// A site's part in the mixing: what follows its name in the figure, and its cell in the CSV.
-pub table Role  | label: Str         | cell: Str {
-  first_source  | " (first source)"  | "first"
-  second_source | " (second source)" | "second"
-  not_source    | ""                 | ""
+// What follows a site's name in the figure.
+pub table role_label(role: Role) -> Str {
+  :first_source  => " (first source)"
+  :second_source => " (second source)"
+  :not_source    => ""
 }
 
-pub fn role_of(site: Size, mix: Mixing?) -> Role {
-  sources = mix else return :not_source
-  if site == sources.first.site { return :first_source }
-  if site == sources.second.site { :second_source } else { :not_source }
+// The CSV's cell in the column `source`.
+pub table role_cell(role: Role) -> Str {
+  :first_source  => "first"
+  :second_source => "second"
+  :not_source    => ""
 }
 
 pub fn warning(sample: Sample, tolerance: Percent) -> Text? {
