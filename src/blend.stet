@@ -6,6 +6,7 @@
 // Here a water is just those charges, in the ion table's order. An ion that isn't fitted has 0.
 import big { Integer }
 import ./water { FineCharge, Percent, Share, whole }
+import ./wide { ProductSum }
 
 // Sources that differ by no more than the misfit limit can't be told apart, so any share would fit.
 // For that purpose, the limit is held between these percentages of the stronger one's charge.
@@ -200,8 +201,8 @@ pub fn fit(
 
   // Taking one source for the other is wrong by just their difference.
   prove blend_error(first, first, second, 0) == whole * contrast(first, second)
-  numerator = project(sample, first, second)
-  denominator = project(first, first, second)
+  numerator = dot_product(sample, first, second)
+  denominator = dot_product(first, first, second)
   if numerator.compare(Integer.from_int(0)) < 0 {
     return :beyond_second(misfit_of(sample, first, second, 0))
   }
@@ -237,35 +238,20 @@ fn are_alike(first: [FineCharge], second: [FineCharge], max_misfit: Percent) -> 
 
 fn rounding_noise(ion_count: Int, total: i128) -> i128 { ion_count + total / 100_000_000_000 }
 
-// A product of two charges is too large for an i128, and a big integer for each would be slow. So
-// each factor is split into two digits of this base, and the products are summed place by place.
-const base = 1 << 50
-
-fn project(sample: [FineCharge], first: [FineCharge], second: [FineCharge]) -> Integer {
+// The dot product of the sample's and the first source's differences from the second source.
+fn dot_product(sample: [FineCharge], first: [FineCharge], second: [FineCharge]) -> Integer {
   claim result.value() == lean(sample, first, second)
 
-  var high: i128 = 0, middle: i128 = 0, low: i128 = 0
+  var sum = ProductSum()
   for ion, origin in second {
-    invariant (high * base + middle) * base + low == range_list(0, ion).sum(done => {
+    invariant sum.value() == range_list(0, ion).sum(done => {
       (level(sample, done) - level(second, done)) * (level(first, done) - level(second, done))
     })
 
-    (a_high, a_low) = digits(sample[ion] - origin)
-    (b_high, b_low) = digits(first[ion] - origin)
-    high += a_high * b_high
-    middle += a_high * b_low + a_low * b_high
-    low += a_low * b_low
+    sum.add_product(sample[ion] - origin, first[ion] - origin)
   }
 
-  upper = Integer.from_i128(high).mul_int(base).add(Integer.from_i128(middle))
-  upper.mul_int(base).add(Integer.from_i128(low))
-}
-
-fn digits(number: i128) -> (i128, i128) {
-  claim result.0 * base + result.1 == number
-
-  high = number.floor_div(base)
-  (high, number - high * base)
+  sum.total()
 }
 
 fn nearest_share(part: Integer, span: Integer) -> Share {
