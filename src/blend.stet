@@ -3,8 +3,15 @@
 // The fit uses each ion's charge per litre, and not its share on the diagram. Only concentrations
 // mix in proportion to volume: a little strong seepage moves a mark most of the way.
 //
-// Here a water is just those charges, in the ion table's order. An ion that isn't fitted has 0.
+// The share is the least-squares one: the point nearest to the sample, on the line through the two
+// sources. It's reported if it lies between them, and the misfit there is within the limit.
+//
+// Here a water is just its charges, in the ion table's order. An ion that isn't fitted has 0.
 import big { Integer }
+import ./blend_spec {
+  are_too_alike, blend_error, contrast, ion_error, is_close_blend, is_faint, is_least_squares, lean,
+  level, sure_error, would_pass_for_each_other,
+}
 import ./water { FineCharge, Percent, Share, whole }
 import ./wide { ProductSum }
 
@@ -34,6 +41,9 @@ pub fn Fit.misfit(self) -> Misfit? {
   // A sample that was compared with the sources always says how far off it is, so that one that's
   // unlike them can't be taken for a near miss.
   claim (result is none) == (self is :sources_alike | :no_tracers | :too_dilute)
+  claim if self is :close(_, own) | :poor(_, own) | :beyond_first(own) | :beyond_second(own) {
+    result == own
+  }
 
   match self {
     :close(_, misfit) | :poor(_, misfit) | :beyond_first(misfit) | :beyond_second(misfit) => misfit
@@ -43,89 +53,18 @@ pub fn Fit.misfit(self) -> Misfit? {
 
 // The blend that the misfit is measured from. It's a share to report only if the fit is close.
 pub fn Fit.nearest_blend(self) -> Share? {
+  claim if self is :close(share, _) | :poor(share, _) { result == share }
+
+  // Out of range, it's the nearer source alone.
+  claim if self is :beyond_first(_) { result == whole }
+  claim if self is :beyond_second(_) { result == 0 }
+
   match self {
     :close(share, _) | :poor(share, _) => share
     :beyond_first(_) => whole
     :beyond_second(_) => 0
     :sources_alike | :no_tracers | :too_dilute => none
   }
-}
-
-// The rule, in exact arithmetic. The code below calls none of this.
-
-spec fn level(sample: [FineCharge], ion: Int) -> Int {
-  if 0 <= ion < sample.size { sample[ion] } else { 0 }
-}
-
-// The least-squares share is `lean(sample, first, second) / lean(first, first, second)`.
-spec fn lean(sample: [FineCharge], first: [FineCharge], second: [FineCharge]) -> Int {
-  range_list(0, second.size).sum(ion => {
-    (level(sample, ion) - level(second, ion)) * (level(first, ion) - level(second, ion))
-  })
-}
-
-spec fn contrast(first: [FineCharge], second: [FineCharge]) -> Int {
-  range_list(0, first.size).sum(ion => (level(first, ion) - level(second, ion)).abs())
-}
-
-// Rounding the charges can put this much between two waters that the file gives as equal: a unit
-// for each ion, and a hundred-billionth of the total. It's let off, so that a tie isn't tipped.
-spec fn let_off(ion_count: Int, total: Int) -> Int { ion_count + total / 100_000_000_000 }
-
-spec fn is_faint(total: Int) -> Bool { 0 < total < 1_000_000_000 }
-
-// They differ by at most this percentage of the stronger one's charge.
-spec fn are_within(first: [FineCharge], second: [FineCharge], limit: Percent) -> Bool {
-  stronger = max(first.sum(), second.sum())
-  (contrast(first, second) - let_off(first.size, stronger)) * 10_000 <= limit.units * stronger
-}
-
-spec fn are_too_alike(first: [FineCharge], second: [FineCharge], max_misfit: Percent) -> Bool {
-  not is_faint(max(first.sum(), second.sum()))
-    and (are_within(first, second, 5)
-      or (are_within(first, second, max_misfit) and are_within(first, second, 25)))
-}
-
-// How far one ion of the sample is from a blend with this share, in millionths of a FineCharge.
-spec fn ion_error(
-  sample: [FineCharge],
-  first: [FineCharge],
-  second: [FineCharge],
-  share: Int,
-  ion: Int,
-) -> Int {
-  blended = share * level(first, ion) + (whole - share) * level(second, ion)
-  (blended - whole * level(sample, ion)).abs()
-}
-
-spec fn blend_error(
-  sample: [FineCharge],
-  first: [FineCharge],
-  second: [FineCharge],
-  share: Int,
-) -> Int {
-  range_list(0, sample.size).sum(ion => ion_error(sample, first, second, share, ion))
-}
-
-// The part of that error that rounding can't account for.
-spec fn sure_error(
-  sample: [FineCharge],
-  first: [FineCharge],
-  second: [FineCharge],
-  share: Int,
-) -> Int {
-  max(blend_error(sample, first, second, share) - whole * let_off(sample.size, sample.sum()), 0)
-}
-
-pub spec fn is_close_blend(
-  sample: [FineCharge],
-  first: [FineCharge],
-  second: [FineCharge],
-  share: Int,
-  limit: Percent,
-) -> Bool {
-  0 <= share <= whole
-    and sure_error(sample, first, second, share) * 10_000 <= limit.units * whole * sample.sum()
 }
 
 // The three waters have to come from the same ion table.
@@ -137,63 +76,41 @@ pub fn fit(
 ) -> Fit {
   require sample.size == first.size == second.size
 
-  spec toward = lean(sample, first, second)
-  spec span = lean(first, first, second)
-  spec are_sources_faint = is_faint(max(first.sum(), second.sum()))
+  spec are_faint = is_faint(max(first.sum(), second.sum()))
+  spec are_apart = not are_faint and not are_too_alike(first, second, max_misfit)
 
-  // Whatever the method, mixing the sources in a reported share gives back nearly the sample.
-  claim if result is :close(share, _) { is_close_blend(sample, first, second, share, max_misfit) }
-
-  // No share comes from a sample so faint that rounding could hide a poor fit.
-  claim if result is :close(_, _) { sample.sum() >= 1_000_000_000 }
-
-  // It's the least-squares share to the nearest millionth, and was in range before it was rounded.
-  claim if result is :close(share, _) {
-    0 <= toward <= span and 2 * (share * span - toward * whole).abs() <= span
-  }
-
-  // The misfit that goes with a share is that share's, and no misfit contradicts its verdict.
-  claim if result is :close(share, misfit) {
-    misfit <= max_misfit.units and misfit == misfit_of(sample, first, second, share)
-  }
-
+  // Each verdict is given only for its own reason. They're in the order in which they're tried.
+  claim (result is :too_dilute) == (are_faint or (are_apart and is_faint(sample.sum())))
+  claim (result is :sources_alike) == (not are_faint and not are_apart)
+  claim (result is :no_tracers) == (are_apart and sample.sum() == 0)
+  claim if result is :beyond_second(_) { lean(sample, first, second) < 0 }
+  claim if result is :beyond_first(_) { lean(sample, first, second) > lean(first, first, second) }
   claim if result is :poor(share, misfit) {
-    misfit > max_misfit.units and misfit == misfit_of(sample, first, second, share)
+    is_least_squares(sample, first, second, share)
+      and not is_close_blend(sample, first, second, share, max_misfit)
+      and misfit > max_misfit.units
   }
 
-  // Out of range, the misfit is that of the nearer source alone.
-  claim if result is :beyond_first(misfit) { misfit == misfit_of(sample, first, second, whole) }
-  claim if result is :beyond_second(misfit) { misfit == misfit_of(sample, first, second, 0) }
+  claim if result is :close(share, misfit) {
+    is_least_squares(sample, first, second, share)
+      and is_close_blend(sample, first, second, share, max_misfit)
+      and misfit <= max_misfit.units
+  }
 
-  // The worst ion is looked for in the same blend as the misfit.
+  // Whatever the method, no share comes from a faint sample. Nor does one come from sources that
+  // would pass for each other, unless the limit is a loose one.
+  claim if result is :close(_, _) {
+    sample.sum() > 0
+      and not is_faint(sample.sum())
+      and (max_misfit > 25 or not would_pass_for_each_other(first, second, max_misfit))
+  }
+
+  // Every misfit is measured from the verdict's nearest blend.
   claim if result.misfit() is some(misfit) {
     result.nearest_blend() is some(share) and misfit == misfit_of(sample, first, second, share)
   }
 
-  // A share is withheld only for the reason that's given.
-  claim if result is :poor(share, _) {
-    span > 0
-      and share == (2 * toward * whole + span) / (2 * span)
-      and not is_close_blend(sample, first, second, share, max_misfit)
-  }
-
-  claim (result is :sources_alike) == are_too_alike(first, second, max_misfit)
-  claim (result is :no_tracers)
-    == (sample.sum() == 0
-      and not are_sources_faint
-      and not are_too_alike(first, second, max_misfit))
-  claim (result is :too_dilute)
-    == (are_sources_faint
-      or (is_faint(sample.sum()) and not are_too_alike(first, second, max_misfit)))
-  claim if result is :beyond_first(_) { toward > span }
-  claim if result is :beyond_second(_) { toward < 0 }
-
-  // Unless the limit is a loose one, no share comes from sources that would pass for each other.
-  claim if result is :close(_, _) and max_misfit <= 25 {
-    not (is_close_blend(first, first, second, 0, max_misfit)
-      and is_close_blend(second, first, second, whole, max_misfit))
-  }
-
+  // First, what would make a fit meaningless.
   if 0 < max(first.sum(), second.sum()) < least_charge { return :too_dilute }
   if are_alike(first, second, max_misfit) { return :sources_alike }
   if sample.sum() == 0 { return :no_tracers }
@@ -201,6 +118,8 @@ pub fn fit(
 
   // Taking one source for the other is wrong by just their difference.
   prove blend_error(first, first, second, 0) == whole * contrast(first, second)
+
+  // The least-squares share is the ratio of these two.
   numerator = dot_product(sample, first, second)
   denominator = dot_product(first, first, second)
   if numerator.compare(Integer.from_int(0)) < 0 {
@@ -219,9 +138,7 @@ pub fn fit(
 fn are_alike(first: [FineCharge], second: [FineCharge], max_misfit: Percent) -> Bool {
   require first.size == second.size
 
-  claim if not is_faint(max(first.sum(), second.sum())) {
-    result == are_too_alike(first, second, max_misfit)
-  }
+  claim result == are_too_alike(first, second, max_misfit)
 
   var difference: i128 = 0
   for ion, charge in first {

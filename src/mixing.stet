@@ -2,7 +2,8 @@
 part tracer_lemmas, pin_lemmas
 
 import time { Date }
-import ./blend { Fit, is_close_blend }
+import ./blend { Fit }
+import ./blend_spec { is_close_blend }
 import ./source {
   BadSource, Pin, Reading, Source, can_be_source, find_source, is_usable, pinned_day, reading_of,
   site_named,
