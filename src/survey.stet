@@ -156,15 +156,11 @@ fn read_solute(rows: Sheet, ion: Ion, column: Int) -> Solute {
     else fail rows.mistake("{ion.name} is '{cell}', which isn't a number")
   if number < 0.0 { fail rows.mistake("{ion.name} is {cell}, which is below 0") }
   if cell.starts_with("<") or (number == 0.0 and is_written_as_zero(cell)) {
-    return Solute { corner: ion.corner, charge: 0, fine_charge: 0, concentration: 0.0 }
+    return Solute.absent(ion)
   }
 
-  charge = water.charge_of(ion, number)
+  Solute.found(ion, number)
     else fail rows.mistake("{ion.name} is {cell}, which is more than any water can hold")
-
-  // However faint a trace is, it's never rounded away to nothing.
-  fine_charge = max(water.fine_charge_of(ion, number), 1)
-  Solute { corner: ion.corner, charge, fine_charge, concentration: number }
 }
 
 // A float can't say, since it takes 1e-400 for 0.

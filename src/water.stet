@@ -1,15 +1,16 @@
 // The chemistry of one sample: the charge that its ions carry, their shares and their balance.
 //
-// Charges are whole numbers of nanoequivalents per litre, a millionth of the usual meq/L. That's
-// finer than a balance or a mark needs, and it makes a comparison with a limit exact.
+// Charges are whole numbers, which makes a comparison with a limit exact. Each ion has two: a
+// Charge for the balance and the marks, and a FineCharge for a fit.
 import ./ions { Corner, Ion }
 
 // 1,000 equivalents per litre. A litre of water has only 55 moles in it, so no real sample is near.
 pub const max_charge = 1_000_000_000_000
 
+// In nanoequivalents per litre, a millionth of the usual meq/L.
 pub type Charge = Int where 0 <= it <= max_charge
 
-// A fit may see nothing but trace ions, so it has a charge of its own, in units of 1e-24 meq/L.
+// In units of 1e-24 meq/L, since a fit may see nothing but trace ions.
 pub type FineCharge = i128 where 0 <= it <= 2_000_000_000_000_000_000_000_000_000_000
 
 // Shares are counted in millionths.
@@ -23,26 +24,6 @@ pub type Percent = Hundredths where 0 <= it <= 100
 // Writes 5.00 as "5%".
 pub fn percent_text(percent: Hundredths) -> Text { "{percent.text().without_trailing_zeros()}%" }
 
-// Returns none if the concentration is negative, or is more than any water could hold.
-pub fn charge_of(ion: Ion, milligrams_per_litre: F64) -> Charge? {
-  if milligrams_per_litre < 0.0 { return none }
-  (meq_per_litre(ion, milligrams_per_litre) * 1e6).round().to_int(0, max_charge)
-}
-
-// For a concentration that `charge_of` accepts. It's rounded to 13 figures, which drops floating
-// point's noise, so that charges that are equal in the file's numbers are equal here.
-pub fn fine_charge_of(ion: Ion, milligrams_per_litre: F64) -> FineCharge {
-  units = meq_per_litre(ion, milligrams_per_litre) * 1e24
-  var step = 1
-  while units >= F64(step) * 1e13 { step *= 10 }
-  figures = (units / F64(step)).round().to_int() else panic("it's below 1e13")
-  i128(figures) * step
-}
-
-fn meq_per_litre(ion: Ion, milligrams_per_litre: F64) -> F64 {
-  milligrams_per_litre / ion.mass * F64(ion.charge).abs()
-}
-
 pub type Concentration = F64 where it >= 0.0  // In mg/L.
 
 // One kind of ion in a sample. The charges have been rounded, so the concentration is kept as well.
@@ -51,6 +32,46 @@ pub data Solute {
   charge: Charge,
   fine_charge: FineCharge,
   concentration: Concentration,
+}
+
+// An ion that was looked for, and wasn't found.
+pub fn Solute.absent(ion: Ion) -> Solute {
+  Solute { corner: ion.corner, charge: 0, fine_charge: 0, concentration: 0.0 }
+}
+
+// An ion that was found, even if so faintly that its concentration is 0 as a float. Returns none if
+// there's more than any water could hold.
+pub fn Solute.found(ion: Ion, concentration: Concentration) -> Solute? {
+  // However faint a trace is, it's never rounded away to nothing.
+  claim if result is some(solute) { solute.corner == ion.corner and solute.fine_charge > 0 }
+
+  charge = try charge_of(ion, concentration)
+  Solute {
+    corner: ion.corner,
+    charge,
+    fine_charge: fine_charge_of(ion, concentration),
+    concentration,
+  }
+}
+
+// Returns none if the concentration is negative, or is more than any water could hold.
+fn charge_of(ion: Ion, milligrams_per_litre: F64) -> Charge? {
+  if milligrams_per_litre < 0.0 { return none }
+  (meq_per_litre(ion, milligrams_per_litre) * 1e6).round().to_int(0, max_charge)
+}
+
+// It's at least 1, and is rounded to 13 figures. That drops floating point's noise, so that charges
+// that are equal in the file's numbers are equal here.
+fn fine_charge_of(ion: Ion, milligrams_per_litre: F64) -> FineCharge {
+  units = meq_per_litre(ion, milligrams_per_litre) * 1e24
+  var step = 1
+  while units >= F64(step) * 1e13 { step *= 10 }
+  figures = (units / F64(step)).round().to_int() else panic("it's below 1e13")
+  max(i128(figures) * step, 1)
+}
+
+fn meq_per_litre(ion: Ion, milligrams_per_litre: F64) -> F64 {
+  milligrams_per_litre / ion.mass * F64(ion.charge).abs()
 }
 
 spec fn charge_with_sign(solutes: [Solute], is_positive: Bool) -> Int {

@@ -19,6 +19,11 @@ test "a fine charge keeps 13 figures, however strong or faint it is" {
   expect fine_charge_of(sulfate, 250e-15) == 5_205_080_158
 }
 
+test "an ion that was found has some charge in a fit, however faint it is" {
+  expect Solute.found(sulfate, each(0.0, 5e-324, 1e-30))?.fine_charge == 1
+  expect Solute.absent(sulfate).fine_charge == 0
+}
+
 test "each triangle has its own shares" {
   sample = water_of([5, 3, 2, 1, 2, 5])
   expect Corner.all.map(corner => Int(sample.share(corner)))
