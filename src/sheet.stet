@@ -6,18 +6,24 @@ import ./spelling { is_blank, lower_case, name_key }
 // Something that the user has to mend in a file. A mistake in the file as a whole has no line.
 pub data Mistake { line: Int?, message: Text }
 
+// A column is found by its key, but a message gives its name. A key would read oddly there, since
+// it changes letters such as ı. Both are empty if the heading is blank.
+pub data Column { name: Text, key: Text }
+
+fn Column.new(heading: Str) -> Column {
+  Column { name: if is_blank(heading) { "" } else { lower_case(heading) }, key: name_key(heading) }
+}
+
 // A CSV file with a header. Its columns are found by name, however it's typed.
-pub type Sheet { text: Str, reader: csv.Reader, names: List<Text> = [], keys: List<Text> = [] }
+pub type Sheet { text: Str, reader: csv.Reader, pub readonly columns: List<Column> = [] }
 
 // `csv.named_reader` won't do, since it takes an empty row for the header, or refuses its width.
 pub fn open(text: Str) -> Sheet {
   var rows = Sheet { text, reader: csv.reader(text, ',') }, seen = Set<Text>()
-  if not rows.next_filled_row() { return rows }
-  if has_stray_quote(rows.reader.row, rows.reader.row.size) { fail rows.mistake(stray_quote) }
-  rows.names = rows.reader.row.map(name => if is_blank(name) { "" } else { lower_case(name) })
-  rows.keys = rows.reader.row.map(name => name_key(name))
-  for key in rows.keys {
-    if not key.is_empty() and not seen.add(key) {
+  if not rows.next_filled_row(:header) { return rows }
+  rows.columns = rows.reader.row.map(heading => Column(heading))
+  for column in rows.columns {
+    if not column.key.is_empty() and not seen.add(column.key) {
       fail rows.mistake("two columns have the same name")
     }
   }
@@ -25,9 +31,10 @@ pub fn open(text: Str) -> Sheet {
   rows
 }
 
-pub fn Sheet.column_names(self) -> [Text] { @names }
-
-pub fn Sheet.find_column(self, name: Str) -> Int? { @keys.find(name_key(name)) }
+pub fn Sheet.find_column(self, name: Str) -> Int? {
+  key = name_key(name)
+  @columns.find_where(column => column.key == key)
+}
 
 pub fn Sheet.column(self, name: Str) -> Int {
   @find_column(name) else fail Mistake { line: none, message: "there's no column named '{name}'" }
@@ -35,40 +42,61 @@ pub fn Sheet.column(self, name: Str) -> Int {
 
 // Moves to the next row, or returns false at the end.
 pub fn Sheet.next_row(edit self) -> Bool {
-  claim if succeeds and result { @reader.row.size == @names.size }
+  claim if succeeds and result { @reader.row.size == @columns.size }
 
-  if not @next_filled_row() { return false }
-  if @reader.row.size != @names.size {
+  if not @next_filled_row(:body) { return false }
+  if @reader.row.size != @columns.size {
     fail @mistake("a row has a different number of cells than the header")
   }
 
   true
 }
 
+pub fn Sheet.cell(self, column: Int) -> Str { unicode.trim(@reader.row[column]) }
+
+// A mistake in the current row.
+pub fn Sheet.mistake(self, message: Str) -> Mistake { Mistake { line: @reader.line, message } }
+
+// The kind of row that's being looked for.
+type Wanted = header | body
+
 // Skips the rows of empty cells that spreadsheets leave behind.
-fn Sheet.next_filled_row(edit self) -> Bool {
+fn Sheet.next_filled_row(edit self, wanted: Wanted) -> Bool {
   loop {
-    has_row = @reader.next() catch e { fail @unreadable_row(e) }
-    if not has_row { return false }
-    if not @names.is_empty() and has_stray_quote(@reader.row, @names.size) {
-      fail @mistake(stray_quote)
+    var error: csv.ParseError? = none
+    has_row = @reader.next() catch e {
+      error = e
+      true
     }
 
-    if @reader.row.any(cell => not unicode.trim(cell).is_empty()) { return true }
+    if not has_row { return false }
+    if @has_stray_quote(wanted, error) {
+      fail @mistake("a stray quote, such as a ditto mark, joins this row to a later one")
+    }
+
+    if error is some(e) { fail Mistake { line: e.line, message: "{e.kind.message()}" } }
+    if is_filled(@reader.row) { return true }
   }
 }
 
-// A stray quote may only trip the reader many lines later, at the next quote.
-fn Sheet.unreadable_row(self, error: csv.ParseError) -> Mistake {
-  lines = @text.lines()[@reader.line - 1..error.line]
-  if not @names.is_empty() and are_several_rows(lines, @names.size) { return @mistake(stray_quote) }
-  Mistake { line: error.line, message: "{error.kind.message()}" }
+fn is_filled(row: [Text]) -> Bool { row.any(cell => not unicode.trim(cell).is_empty()) }
+
+// Whether the current row, which the reader may have tripped on, is really several.
+fn Sheet.has_stray_quote(self, wanted: Wanted, error: csv.ParseError?) -> Bool {
+  match (wanted, error) {
+    (:body, none) => hides_a_row(@reader.row, @columns.size)
+
+    // A stray quote may only trip the reader many lines later, at the next quote.
+    (:body, some(e)) => are_several_rows(@text.lines()[@reader.line - 1..e.line], @columns.size)
+
+    // The header has no width to go by but its own, and an empty row above it has none at all.
+    (:header, none) => is_filled(@reader.row) and hides_a_row(@reader.row, @reader.row.size)
+    (:header, some(_)) => false
+  }
 }
 
-const stray_quote = "a stray quote, such as a ditto mark, joins this row to a later one"
-
 // CSV takes all that's between two stray quotes for one cell, even if it's whole rows.
-fn has_stray_quote(row: [Text], width: Int) -> Bool {
+fn hides_a_row(row: [Text], width: Int) -> Bool {
   if not row.any(cell => cell.has('\n')) { return false }
   whole_row = row.join(",")
   if are_several_rows(whole_row.lines(), width) { return true }
@@ -87,8 +115,3 @@ fn is_between_ditto_marks(cell: Str) -> Bool {
     and cell.bytes.first() is some(',' | '\r' | '\n')
     and cell.bytes.last() is some(',' | '\n')
 }
-
-pub fn Sheet.cell(self, column: Int) -> Str { unicode.trim(@reader.row[column]) }
-
-// A mistake in the current row.
-pub fn Sheet.mistake(self, message: Str) -> Mistake { Mistake { line: @reader.line, message } }

@@ -2,7 +2,7 @@ import random
 
 // The names of the columns, and then the cells of each row.
 fn read_all(text: Str) -> List<List<Text>> {
-  var rows = open(text), found: List<List<Text>> = [copy rows.column_names()]
+  var rows = open(text), found: List<List<Text>> = [rows.columns.map(column => column.name)]
   while rows.next_row() {
     found.push(List.filled_by(found[0].size, column => Text(rows.cell(column))))
   }
@@ -104,6 +104,11 @@ test "a stray quote is blamed on the row that it's in, whatever closes it" {
   closing = each("5,\"", "\",6", "5,12\"", "5,\"x, y\"", "5,\" ")
   expect is_stray_quote("a,b\n1,\"\n3,4\n{closing}\n7,8", 2)
   expect is_stray_quote("a,\"\n3,4\n5,\"\n7,8", 1)
+}
+
+test "a stray quote isn't blamed for an empty row above the header, or a header that's unreadable" {
+  expect read_all("\"\n\n\"\na,b\n1,2") == [["a", "b"], ["1", "2"]]
+  expect read_all("a,\"\n1,2\n3,4") fails Mistake { message, .. } and not message.contains("stray")
 }
 
 test "ditto marks are found even if a cell's own line break has split their row" {

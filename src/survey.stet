@@ -47,7 +47,7 @@ pub fn parse(text: Str, ions: [Ion]) -> Survey {
   site_column = rows.column("site")
   date_column = rows.column("date")
   ion_columns = find_ion_columns(rows, ions)
-  var has_value = List.filled(rows.column_names().size, false)
+  var has_value = List.filled(rows.columns.size, false)
   while rows.next_row() {
     invariant by_site.values().sum(group => group.1.size) == Sheet.next_row.calls.size
     invariant every at, ion in ions { is_own_column(rows, ion, ion_columns[at]) }
@@ -63,12 +63,12 @@ pub fn parse(text: Str, ions: [Ion]) -> Survey {
 
   if by_site.is_empty() { fail Mistake { line: none, message: "there are no samples" } }
   var unused_columns = List<Text>()
-  for column, name in rows.column_names() {
-    if column == site_column or column == date_column or ion_columns.has(column) { continue }
-    if not name.is_empty() {
-      unused_columns.push(name)
-    } else if has_value[column] {
-      unused_columns.push("column {column + 1} (no name)")
+  for at, column in rows.columns {
+    if at == site_column or at == date_column or ion_columns.has(at) { continue }
+    if not column.name.is_empty() {
+      unused_columns.push(column.name)
+    } else if has_value[at] {
+      unused_columns.push("column {at + 1} (no name)")
     }
   }
 
