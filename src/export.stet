@@ -113,8 +113,8 @@ fn sample_cells(
 
 fn estimate_cells(estimate: Estimate, mix: Mixing, ions: [Ion]) -> List<Text> {
   var cells: List<Text> = [
-    if estimate.fit is :close(share, _) { wording.percentage(share) } else { "" },
-    if estimate.fit.misfit() is some(misfit) { wording.misfit_percentage(misfit) } else { "" },
+    if estimate.fit is :close(share, _) { wording.share_in_percent(share) } else { "" },
+    if estimate.fit.misfit() is some(misfit) { wording.misfit_in_percent(misfit) } else { "" },
     if mix.worst_ion(estimate) is some(ion) { ions[ion].name } else { "" },
     estimate.first.date.text(),
     estimate.second.date.text(),

@@ -5,7 +5,8 @@ import ./mixing { Mixing }
 import ./piper { Look }
 import ./survey { Site }
 import ./symbols { draw_mark, grey }
-import ./water { Percent, percent_text }
+import ./water { Percent }
+import ./wording { limit_in_percent }
 
 const top = 130
 const spacing = 27
@@ -65,7 +66,7 @@ pub fn draw_key(tolerance: Percent) -> Html {
   entries: List<Html> = [
     mark_entry(key_left, 0, plain, "A site's second sample"),
     entry(key_left, 1, link, "From one sample to the next"),
-    mark_entry(key_left, 2, flagged, "Flagged: imbalance over {percent_text(tolerance)}"),
+    mark_entry(key_left, 2, flagged, "Flagged: imbalance over {limit_in_percent(tolerance)}%"),
   ]
   "<text class='heading' x='{key_left}' y='{top}'>Key</text>\n{entries}"
 }
@@ -77,7 +78,7 @@ pub fn draw_mixing_key(mix: Mixing) -> Html {
     entry(key_left, 3, line, "Blends of {key_place("Blends of ", 22).fitted(mix.first.name)}"),
     key_note(line_y(3) + 22, "and {key_place("and ", 26).fitted(mix.second.name)}"),
     key_note(line_y(3) + 46, "A share needs a misfit"),
-    key_note(line_y(3) + 64, "of at most {percent_text(mix.max_misfit)}"),
+    key_note(line_y(3) + 64, "of at most {limit_in_percent(mix.max_misfit)}%"),
   ])
 }
 

@@ -1,6 +1,6 @@
-// The table below the diagram, which has a row for every sample.
+// Lays out the table below the diagram, which has a row for every sample. What a row says of its
+// sample comes from wording.stet.
 import markup
-import ./blend { Misfit }
 import ./canvas { Pixel, Place, margin, width }
 import ./mixing { Estimate, Mixing, Role }
 import ./piper
@@ -8,7 +8,7 @@ import ./spelling { name_key }
 import ./survey { Sample, Site }
 import ./symbols
 import ./water { Percent, Share, Water, whole }
-import ./wording { milliequivalents, role_label }
+import ./wording { milliequivalents, misfit_in_percent, role_label, share_in_percent }
 
 const row_height = 28
 
@@ -167,7 +167,7 @@ fn draw_row(sample: Sample, site: Size, number: Int, tolerance: Percent) -> Html
   }
 
   claim if succeeds {
-    (warning called)
+    (draw_warning called)
       == not (sample.analysis is :complete(measured) and measured.is_balanced(tolerance))
   }
 
@@ -178,11 +178,11 @@ fn draw_row(sample: Sample, site: Size, number: Int, tolerance: Percent) -> Html
 
   cells.push(text_cell(date_x, "{sample.date.text()}"))
   if sample.analysis is :complete(measured) { cells.push(draw_charges(measured)) }
-  if wording.warning(sample, tolerance) is some(message) { cells.push(warning(message)) }
+  if wording.warning(sample, tolerance) is some(message) { cells.push(draw_warning(message)) }
   Html.join(cells)
 }
 
-fn warning(message: Str) -> Html {
+fn draw_warning(message: Str) -> Html {
   "<text class='warning' x='{note_x}' y='4'>{warning_place.fitted(message)}</text>"
 }
 
@@ -207,7 +207,7 @@ fn draw_estimate(estimate: Estimate, colour: Str) -> Html {
   }
 
   if estimate.fit.misfit() is some(misfit) {
-    cells.push(number_cell(misfit_x, misfit_place.fitted(misfit_text(misfit))))
+    cells.push(number_cell(misfit_x, misfit_place.fitted("{misfit_in_percent(misfit)}%")))
   }
 
   dates = "{estimate.first.date} and {estimate.second.date}"
@@ -220,10 +220,6 @@ fn draw_share(share: Share, colour: Str) -> Html {
   Html.join([
     "<rect class='band' x='{note_x}' y='-7' width='{bar_width}' height='14'/>",
     "<rect x='{note_x}' y='-7' width='{filled}' height='14' fill='{colour}'/>",
-    "<text class='number share' x='{share_x}' y='4'>{share_text(share)}</text>",
+    "<text class='number share' x='{share_x}' y='4'>{share_in_percent(share)}%</text>",
   ])
 }
-
-fn share_text(share: Share) -> Text { "{wording.percentage(share)}%" }
-
-fn misfit_text(misfit: Misfit) -> Text { "{wording.misfit_percentage(misfit)}%" }

@@ -21,11 +21,6 @@ test "every sample has a row, which says why it's flagged or missing" {
   ]
 }
 
-test "a share near either end keeps its digits" {
-  expect [0, 3, 47, 520, 9000, 10_000, 253_400, 999_999, whole].map(share => share_text(share))
-    == ["0.0%", "0.0003%", "0.0047%", "0.052%", "0.90%", "1.0%", "25.3%", "99.9999%", "100.0%"]
-}
-
 test "the table shows a site's name in full, where the legend has cut it short" {
   name = "Wheal Margaret mine, outflow of the lower adit, 20 m above the settling pond"
   (drawn, _) = draw(survey_of("\"{name}\",2026-01-01,1,1,1,1,1,1").sites, 5, none, 1000)

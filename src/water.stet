@@ -21,9 +21,6 @@ pub type Share = Int where 0 <= it <= whole
 pub type Hundredths = Decimal(2)
 pub type Percent = Hundredths where 0 <= it <= 100
 
-// Writes 5.00 as "5%".
-pub fn percent_text(percent: Hundredths) -> Text { "{percent.text().without_trailing_zeros()}%" }
-
 pub type Concentration = F64 where it >= 0.0  // In mg/L.
 
 // One kind of ion in a sample. The charges have been rounded, so the concentration is kept as well.

@@ -1,8 +1,8 @@
-// The words and numbers that the table gives for a sample, apart from how they're laid out.
+// The words and numbers that the figure and the CSV share. Nothing here knows how they're laid out.
 import ./blend { Fit, Misfit }
 import ./mixing { Role }
 import ./survey { Sample }
-import ./water { Charge, Percent, Share, percent_text, whole }
+import ./water { Charge, Percent, Share, whole }
 
 // What follows a site's name in the figure.
 pub table role_label(role: Role) -> Str {
@@ -25,7 +25,7 @@ pub fn warning(sample: Sample, tolerance: Percent) -> Text? {
   match sample.analysis {
     :incomplete(reason) => "Incomplete, so not plotted: {reason}"
     :complete(measured) if measured.is_balanced(tolerance) => none
-    :complete(_) => "Flagged: its charges disagree by more than {percent_text(tolerance)}"
+    :complete(_) => "Flagged: its charges disagree by more than {limit_in_percent(tolerance)}%"
   }
 }
 
@@ -40,14 +40,19 @@ pub table no_share(fit: Fit) -> Str? {
   :too_dilute       => "No share: the tracers are too dilute"
 }
 
+// Each number below is written without its unit, which the figure adds and the CSV doesn't.
+
 pub fn milliequivalents(charge: Charge) -> Text { (F64(charge) / 1e6).to_fixed(3) }
 
-pub fn misfit_percentage(misfit: Misfit) -> Text {
+// Writes a tolerance or a misfit limit of 5.00 as "5".
+pub fn limit_in_percent(limit: Percent) -> Text { limit.text().without_trailing_zeros() }
+
+pub fn misfit_in_percent(misfit: Misfit) -> Text {
   "{misfit / 100}.{Int(misfit % 100).zero_pad(2)}"
 }
 
 // A trace of strong seepage matters, so a share near either end isn't rounded to 0% or 100%.
-pub fn percentage(share: Share) -> Text {
+pub fn share_in_percent(share: Share) -> Text {
   from_end = min(share, whole - share)
   places = if from_end == 0 or from_end >= 10_000 { 1 } else { 5 - from_end.ilog10() }
   (F64(share) * 100.0 / F64(whole)).to_fixed(min(places, 4))
