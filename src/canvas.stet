@@ -52,6 +52,11 @@ pub fn Place.beside(self, words: Str) -> Place {
   Place { ..self, room: @room - @font.width_of(words) }
 }
 
+// What's left of the place, whichever of these is in it too.
+pub fn Place.beside_widest(self, choices: [Text]) -> Place {
+  choices.map(words => @beside(words)).min_by(rest => rest.room) else self
+}
+
 pub fn Place.fits(self, text: Str) -> Bool {
   unicode.display_width(text) <= @columns and @font.width_of(text) <= @room
 }

@@ -30,13 +30,14 @@ const name_place = Place(:heading, width - 2 * name_x, columns: 100)
 const warning_place = Place(:body, width - margin - note_x, columns: 90)
 
 // Both sources have the same room, so that they're cut alike if they begin alike.
-const source_place = name_place.beside(role_label(:second_source))
+const source_place = name_place.beside_widest(Role.all.map(role => Text(role_label(role))))
 
 // These two share the space from a note's start to a misfit's end with the widest text beside them.
 const heading_place = Place(:body, misfit_x - note_x, columns: 18).beside("{share_heading}  Misfit")
 
-const misfit_place =
-  Place(:body, misfit_x - note_x, columns: 20).beside("No share: it would be above 100%  ")
+const misfit_place = Place(:body, misfit_x - note_x, columns: 20)
+  .beside_widest(wording.reasons_with_misfit)
+  .beside("  ")
 
 // Returns the table, and the y at which it ends.
 pub fn draw(sites: [Site], tolerance: Percent, mix: Mixing?, top: Int) -> (Html, Int) {
@@ -82,9 +83,11 @@ pub fn draw(sites: [Site], tolerance: Percent, mix: Mixing?, top: Int) -> (Html,
     }
   }
 
+  // If the sources would be cut alike, only their whole names can tell them apart in print.
+  keeps_sources_whole = mix is some(sources) and are_alike_if_cut(sources)
   var rows: List<Html> = [draw_headings(mix)]
   for index, site in sites {
-    rows.push(draw_site_name(site.name, mix?.role_of(index) else :not_source, mix))
+    rows.push(draw_site_name(site.name, mix?.role_of(index) else :not_source, keeps_sources_whole))
     for at, sample in site.samples {
       invariant every i, done in sites[..index] {
         every j in 0..done.samples.size { has_been_listed(i, j + 1) }
@@ -148,10 +151,10 @@ fn are_alike_if_cut(sources: Mixing) -> Bool {
   name_key(source_place.cut(sources.first.name)) == name_key(source_place.cut(sources.second.name))
 }
 
-fn draw_site_name(name: Str, role: Role, mix: Mixing?) -> Html {
+fn draw_site_name(name: Str, role: Role, keeps_sources_whole: Bool) -> Html {
   band: Html = "<rect class='band' x='{margin}' y='-12' width='{width - 2 * margin}' height='24'/>"
-  if role is not :not_source and mix is some(sources) and are_alike_if_cut(sources) {
-    // In print, only the whole name says which source this is, so it's fitted to the band.
+  if role is not :not_source and keeps_sources_whole {
+    // It's squeezed or stretched to the band's width.
     return "{band}<text class='heading' x='{name_x}' y='5' textLength='{width - 2 * name_x}' lengthAdjust='spacingAndGlyphs'>{name}{role_label(role)}</text>"
   }
 

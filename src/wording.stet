@@ -40,6 +40,10 @@ pub table no_share(fit: Fit) -> Str? {
   :too_dilute       => "No share: the tracers are too dilute"
 }
 
+// The reasons that a misfit can follow, so that the table can leave room for them.
+pub const reasons_with_misfit: List<Text> =
+  [Fit.poor(0, 0), :beyond_first(0), :beyond_second(0)].filter_map(fit => no_share(fit))
+
 // Each number below is written without its unit, which the figure adds and the CSV doesn't.
 
 pub fn milliequivalents(charge: Charge) -> Text { (F64(charge) / 1e6).to_fixed(3) }
