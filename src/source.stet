@@ -99,6 +99,10 @@ pub fn find_source(sites: [Site], name: Str, day: Date?, tolerance: Percent) -> 
   site = sites.find_where(site => name_key(site.name) == name_key(name))
     else fail BadSource.unknown_site(name)
   readings = sites[site].samples.filter_map(sample => reading_of(sample, day, tolerance))
+  prove every later in 0..readings.size {
+    every earlier in 0..later { readings[earlier].date <= readings[later].date }
+  }
+
   if readings.is_empty() { fail why_unusable(sites[site], day) }
   Source { name: sites[site].name, site, readings }
 }
