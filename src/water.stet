@@ -64,7 +64,7 @@ fn fine_charge_of(ion: Ion, milligrams_per_litre: F64) -> FineCharge {
   var step = 1
   while units >= F64(step) * 1e13 { step *= 10 }
   figures = (units / F64(step)).round().to_int() else panic("it's below 1e13")
-  max(i128(figures) * step, 1)
+  i128(max(figures, 1)) * step
 }
 
 fn meq_per_litre(ion: Ion, milligrams_per_litre: F64) -> F64 {
