@@ -32,9 +32,14 @@ assert all(len(sample.findall("*[@class='mark']")) == 3 for sample in samples)
 END
 }
 
+# The first run that README.md shows, and the rows of the table that it quotes.
 expect_exit 0 "$PROGRAM" --mix Adit Upstream --ions "$example/ions.csv" "$example/samples.csv" -o figure.svg
 expect_samples figure.svg 19
 expect_text figure.svg '>41.2%<'
+sed 's/<\/text>/ | /g; s/<[^>]*>//g' figure.svg > words
+expect_text words '2025-03-12 | 10.060 | 10.105 | -0.23% | 41.2% | 0.65% | 2025-03-12 and 2025-03-12 |'
+expect_text words '2025-06-11 | 7.259 | 7.280 | -0.15% | 27.6% | 2.02% | 2025-06-11 and 2025-03-12 |'
+expect_text words '2025-09-10 | 5.424 | 7.002 | -12.70% | Flagged: its charges disagree by more than 5% |'
 
 # The run with tracers that README.md shows.
 expect_exit 0 "$PROGRAM" "$example/samples.csv" --ions "$example/ions.csv" --mix Adit Upstream \
